@@ -1,0 +1,99 @@
+// Reads the word list that a student or her tutor types. Each line is a word and its parts, with
+// hyphens on the prefixes and suffixes as in a dictionary: `unhopeful = un- hope -ful`.
+import unicode
+
+// Both lists are in reading order, and their parts have no hyphens.
+pub data Entry { spelling: Text, prefixes: List<Text>, base: Text, suffixes: List<Text> }
+
+pub type Mistake =
+  | no_equals_sign
+  | not_one_word
+  | bad_character(Char)
+  | stray_hyphen(Text)
+  | no_base
+  | two_bases(Text, Text)
+  | prefix_after_base(Text)
+  | suffix_before_base(Text)
+
+const example = "as in: unhopeful = un- hope -ful"
+
+pub fn Mistake.message(self) -> Text {
+  match self {
+    :no_equals_sign => "put = between the word and its parts, {example}"
+    :not_one_word => "put one word before the =, {example}"
+    :bad_character(c) => "a word can't contain {describe(c)}"
+    :stray_hyphen(part) => "'{part}' isn't one part. Put spaces between the parts, {example}"
+    :no_base => "one part has to be the base, with no hyphen, {example}"
+    :two_bases(first, second) =>
+      "'{first}' and '{second}' can't both be the base. Give one a hyphen, {example}"
+    :prefix_after_base(part) => "the prefix '{part}' has to come before the base"
+    :suffix_before_base(part) => "the suffix '{part}' has to come after the base"
+  }
+}
+
+fn describe(c: Char) -> Text {
+  if unicode.is_printable(c) { "'{c}'" } else { "the hidden character U+{Int(c).hex(4)}" }
+}
+
+// Returns none for a line that's blank or only a comment.
+pub fn parse_line(line: Str) -> Entry? {
+  (uncommented, _) = line.cut('#')
+
+  // Word processors turn a hyphen after a space into a dash, and may store accents separately.
+  text = unicode.nfc(unicode.trim(uncommented)).replace("–", "-")
+  if text.is_empty() { return none }
+
+  (before, after) = text.cut('=')
+  [spelling] = unicode.words(before) else {
+    fail if after is none { Mistake.no_equals_sign } else { Mistake.not_one_word }
+  }
+
+  check_characters(spelling)
+
+  // A word that stands alone is its own base.
+  parse_parts(spelling, after else spelling)
+}
+
+fn parse_parts(spelling: Str, text: Str) -> Entry {
+  var prefixes = List<Text>(), suffixes = List<Text>(), base: Text? = none
+  for part in unicode.split_where(text, c => c.is_space() or c is '+' | ',') {
+    if part.is_empty() { continue }
+    check_characters(part)
+    letters = part.trim_prefix("-").trim_suffix("-")
+    if letters.is_empty() or letters.has('-') { fail Mistake.stray_hyphen(part) }
+
+    // A connecting vowel, such as -o-, has both hyphens and may be on either side.
+    can_be_prefix = part.ends_with("-")
+    can_be_suffix = part.starts_with("-")
+    if base is some(found) {
+      if not can_be_suffix {
+        fail if can_be_prefix {
+          Mistake.prefix_after_base(part)
+        } else {
+          Mistake.two_bases(found, part)
+        }
+      }
+
+      suffixes.push(letters)
+    } else if can_be_prefix {
+      prefixes.push(letters)
+    } else if can_be_suffix {
+      fail Mistake.suffix_before_base(part)
+    } else {
+      base = letters
+    }
+  }
+
+  Entry { spelling, prefixes, base: base else fail Mistake.no_base, suffixes }
+}
+
+fn check_characters(text: Str) {
+  for c in text.chars {
+    is_accent = unicode.category(c) is :nonspacing_mark | :spacing_mark
+    is_allowed = unicode.is_letter(c) or unicode.is_digit(c) or is_accent or c is '-' | '\'' | '’'
+    if not is_allowed { fail Mistake.bad_character(c) }
+  }
+}
+
+// In reading order.
+pub fn Entry.parts(self) -> List<Text> { @prefixes + [@base] + @suffixes }

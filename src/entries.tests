@@ -1,0 +1,53 @@
+fn unhopeful() -> Entry {
+  Entry { spelling: "unhopeful", prefixes: ["un"], base: "hope", suffixes: ["ful"] }
+}
+
+test "parts are separated by spaces, plus signs or commas" {
+  line = each(
+    "unhopeful = un- hope -ful",
+    "  unhopeful=un-+hope+-ful  # week 3",
+    "unhopeful\t= un-, hope, -ful",
+    "unhopeful\u{a0}= un–\u{a0}hope –ful",
+  )
+  expect parse_line(line) == unhopeful()
+}
+
+test "blank lines and comments hold no word" {
+  expect parse_line(each("", " \t", "# hope")) is none
+}
+
+test "a word that stands alone is its own base" {
+  expect parse_line("hope") == Entry { spelling: "hope", prefixes: [], base: "hope", suffixes: [] }
+}
+
+test "a connecting vowel can be on either side of the base" {
+  expect parse_line("geology = ge -o- -logy")?.suffixes == ["o", "logy"]
+  expect parse_line("geology = ge- -o- logy")?.prefixes == ["ge", "o"]
+}
+
+test "an accent is the same however it was typed" {
+  expect parse_line("cafe\u{301}s = cafe\u{301} -s") == parse_line("cafés = café -s")
+}
+
+test "each mistake is named" {
+  expect parse_line("un- hope -ful") fails :no_equals_sign
+  expect parse_line(each("= hope", "ice cream = ice- cream")) fails :not_one_word
+  expect parse_line(each("a<b = a -b", "ab = a -<b")) fails :bad_character('<')
+  expect parse_line("a = b = c") fails :bad_character('=')
+  expect parse_line("unhopeful = un-hope-ful") fails :stray_hyphen("un-hope-ful")
+  expect parse_line("hopeful = hope - ful") fails :stray_hyphen("-")
+  expect parse_line(each("hope =", "undo = un- do-")) fails :no_base
+  expect parse_line("hopeful = hope + ful") fails :two_bases("hope", "ful")
+  expect parse_line("hopeful = hope ful-") fails :prefix_after_base("ful-")
+  expect parse_line("undo = -un do") fails :suffix_before_base("-un")
+}
+
+test "a hidden character is named by its number" {
+  expect Mistake.bad_character('\u{200b}').message()
+    == "a word can't contain the hidden character U+200b"
+}
+
+test "any line gives a mistake, or parts that aren't empty" (line: Text) {
+  entry = parse_line(line) catch _ { return }
+  if entry is some(found) { expect found.parts().all(part => not part.is_empty()) }
+}

@@ -1,0 +1,68 @@
+// The command itself: reads the word list, and reports its mistakes or writes the result.
+import cli
+import io
+import ./entries { Entry }
+
+// Shows how words are built. Each line of FILE, or of standard input, is a word and its parts,
+// as in: unhopeful = un- hope -ful
+data Options { file: cli.FileOrDash? }
+
+Options is cli.Cli { file as "FILE" }
+
+const program = "word-panels"
+
+// The ways that a run can fail. Each one holds its messages for the user.
+type Failure = bad_list(List<Text>) | read_failed(Text) | write_failed(Text)
+
+// Every mistake is reported at once, so that the list can be mended in one go.
+fn parse_list(input: [u8]) -> List<Entry> {
+  text = input.utf8() else fail Failure.bad_list(["save the word list as plain text, in UTF-8"])
+  var found = List<Entry>(), mistakes = List<Text>()
+  for index, line in text.trim_prefix("\u{feff}").lines() {
+    entry = entries.parse_line(line) catch mistake {
+      mistakes.push("line {index + 1}: {mistake.message()}")
+      continue
+    }
+
+    if entry is some(word) { found.push(word) }
+  }
+
+  if not mistakes.is_empty() { fail Failure.bad_list(mistakes) }
+  if found.is_empty() { fail Failure.bad_list(["the list has no words"]) }
+  found
+}
+
+fn run(options: Options) {
+  input = io.reader_or_stdin(options.file?.path()).read_all() catch e {
+    fail Failure.read_failed("{e}")
+  }
+
+  sums = parse_list(input).map(entry => "{entry.parts().join(" + ")} = {entry.spelling}\n")
+  io.with_stdout(add => add(sums.join(""))) catch e {
+    fail Failure.write_failed("the output is incomplete: {e}")
+  }
+}
+
+fn tell(message: Str) { io.print_error("{program}: {message}") }
+
+fn main() -> u8 {
+  options = cli.read<Options>(program) catch e { return cli.report(e) }
+  run(options) catch failure {
+    match failure {
+      :bad_list(mistakes) => {
+        for mistake in mistakes { tell(mistake) }
+        return 1
+      }
+      :read_failed(message) => {
+        tell(message)
+        return 2
+      }
+      :write_failed(message) => {
+        tell(message)
+        return 3
+      }
+    }
+  }
+
+  0
+}

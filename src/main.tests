@@ -1,0 +1,39 @@
+// These tests run the real main on a simulated machine.
+import server/scenarios { CommandResult, run_command }
+
+const word_list = "# Week 1\nhope\nunhopeful = un- hope -ful\n"
+
+fn with_tool(scene: fn()) {
+  scenarios.run(main, autostart: false, files: [("words.txt", word_list)], scene)
+}
+
+fn failure(exit_code: Int, messages: [Str]) -> CommandResult {
+  CommandResult { exit_code, stderr: messages.map(message => "word-panels: {message}\n").join("") }
+}
+
+test "the list comes from a file or from standard input" with scenarios {
+  with_tool(() => {
+    expected = CommandResult { stdout: "hope = hope\nun + hope + ful = unhopeful\n" }
+    expect run_command("words.txt") == expected
+    expect run_command("", input: word_list) == expected
+    expect run_command("-", input: "\u{feff}" + word_list.replace("\n", "\r\n")) == expected
+  })
+}
+
+test "every mistake is reported with its line, and nothing is printed" with scenarios {
+  with_tool(() => {
+    expect run_command("", input: "hope!\nhope\n\nundo = -un do\n") == failure(1, [
+      "line 1: a word can't contain '!'",
+      "line 4: the suffix '-un' has to come after the base",
+    ])
+  })
+}
+
+test "a list that is empty, missing or not text is refused" with scenarios {
+  with_tool(() => {
+    expect run_command("", input: "# later\n") == failure(1, ["the list has no words"])
+    expect run_command("", input: [0xff, 0xfe])
+      == failure(1, ["save the word list as plain text, in UTF-8"])
+    expect run_command("x") == failure(2, ["\"x\": no such file or folder"])
+  })
+}
