@@ -1,0 +1,134 @@
+// What can happen to the spelling where two parts meet, and which of those changes are regular.
+
+// Letters are cut from the end of the part before the join and from the start of the part after
+// it, and `added` goes in their place.
+pub data Edit { cut_before: Text = "", added: Text = "", cut_after: Text = "" }
+
+// Returns none if a part doesn't have the letters that are to be cut from it.
+pub fn Edit.apply(self, before: Str, after: Str) -> Text? {
+  head = try before.strip_suffix(@cut_before)
+  tail = try after.strip_prefix(@cut_after)
+  head + @added + tail
+}
+
+// At a plain join, the parts are written as they are.
+pub type Kind = plain | dropped | doubled | changed | added | exception
+
+pub data Change { kind: Kind = :plain, letters: Edit = Edit {} }
+
+// Which side of the base a join is on.
+pub type Side = prefix | suffix
+
+// Two neighboring parts, in reading order and as they were entered.
+pub data Join { side: Side, before: Str, after: Str }
+
+pub fn Join.classify(self, letters: Edit) -> Change {
+  claim result.letters == letters
+  claim (result.kind == :plain) == (letters == Edit {})
+  claim (result.kind == :exception) == not @regular_changes().any(known => known.letters == letters)
+
+  @regular_changes().first_where(known => known.letters == letters)
+    else Change { kind: :exception, letters }
+}
+
+// The changes that a known pattern allows here, and the plain join. Which of them happened is up to
+// the word's spelling: it's "hopping" but "opening".
+pub fn Join.regular_changes(self) -> List<Change> {
+  patterns = match @side {
+    :prefix => prefix_patterns(@before.lower_ascii(), @after.lower_ascii())
+    :suffix => suffix_patterns(@before.lower_ascii(), @after.lower_ascii())
+  }
+
+  [Change {}] + patterns
+}
+
+fn change(kind: Kind, cut_before: Str, added: Str) -> Change {
+  Change { kind, letters: Edit { cut_before, added } }
+}
+
+fn suffix_patterns(stem: Str, suffix: Str) -> List<Change> {
+  var found = List<Change>()
+  is_vowel_suffix = starts_with_any(suffix, "aeiouy")
+  is_i_suffix = suffix.starts_with("i")
+
+  // hoping, gently
+  if stem.ends_with("e") and is_vowel_suffix { found.push(change(:dropped, "e", "")) }
+  if stem.ends_with("le") and suffix == "ly" { found.push(change(:dropped, "le", "")) }
+
+  // hopping
+  if is_vowel_suffix and can_double(stem) { found.push(change(:doubled, "", stem.last_bytes(1))) }
+
+  // biologist, tries, happiness
+  if stem.strip_suffix("y") is some(rest) and not ends_with_vowel(rest) {
+    found.push(
+      if is_i_suffix {
+        change(:dropped, "y", "")
+      } else {
+        change(:changed, "y", if suffix == "s" { "ie" } else { "i" })
+      }
+    )
+  }
+
+  // dying, ability
+  if stem.ends_with("ie") and is_i_suffix { found.push(change(:changed, "ie", "y")) }
+  if stem.ends_with("ble") and suffix == "ity" { found.push(change(:changed, "le", "il")) }
+
+  // leaves, knives
+  for ending in ["f", "fe"] {
+    if stem.ends_with(ending) and suffix is "s" | "es" {
+      found.push(change(:changed, ending, if suffix == "s" { "ve" } else { "v" }))
+    }
+  }
+
+  // boxes, panicking
+  if suffix == "s" and ["s", "x", "z", "ch", "sh", "o"].any(ending => stem.ends_with(ending)) {
+    found.push(change(:added, "", "e"))
+  }
+
+  if stem.ends_with("c") and starts_with_any(suffix, "eiy") { found.push(change(:added, "", "k")) }
+  found
+}
+
+// A last consonant can double after a single vowel. So can an l after two, as in British "fuelled".
+fn can_double(stem: Str) -> Bool {
+  [.., vowel, consonant] = stem.bytes else return false
+  if not "aeiouy".has(vowel) or not "bcdfgklmnprstvz".has(consonant) { return false }
+  consonant == 'l' or not ends_with_vowel(stem[..stem.size - 2])
+}
+
+// The u of qu is part of the consonant, as in "quitting" and "soliloquies".
+fn ends_with_vowel(text: Str) -> Bool {
+  text.bytes.last() is some(last) and "aeiou".has(last) and not text.ends_with("qu")
+}
+
+fn starts_with_any(text: Str, letters: Str) -> Bool {
+  text.get(0) is some(first) and letters.has(first)
+}
+
+// The letter that ends a prefix before the letter `next`, if it changes to suit it.
+table assimilated(prefix: Str, next: Char) -> Char? {
+  "in" or "con" or "syn" or "en" | 'b' or 'm' or 'p'                      => 'm'
+  "in" or "con" or "com"         | 'l' or 'r'                             => next
+  "syn"                          | 'l'                                    => next
+  "com"                          | 'c' or 'd' or 'f' or 'g' or 'j' or 'n' => 'n'
+  "com"                          | 'q' or 's' or 't' or 'v'               => 'n'
+  "ad"                           | 'b' or 'c' or 'f' or 'g' or 'l' or 'n' => next
+  "ad"                           | 'p' or 'r' or 's' or 't'               => next
+  "ad"                           | 'q'                                    => 'c'
+  "sub"                          | 'c' or 'f' or 'g' or 'm' or 'p' or 'r' => next
+  "ob"                           | 'c' or 'f' or 'p'                      => next
+  "ex" or "dis"                  | 'f'                                    => next
+  _                              | _                                      => none
+}
+
+fn prefix_patterns(prefix: Str, stem: Str) -> List<Change> {
+  // re-enter
+  var found: List<Change> = [change(:added, "", "-")]
+
+  // impossible
+  if stem.chars.first() is some(next) and assimilated(prefix, next) is some(letter) {
+    found.push(change(:changed, prefix.last_bytes(1), "{letter}"))
+  }
+
+  found
+}
