@@ -48,6 +48,7 @@ fn change(kind: Kind, cut_before: Str, added: Str) -> Change {
 
 fn suffix_patterns(stem: Str, suffix: Str) -> List<Change> {
   var found = List<Change>()
+  if suffix.is_empty() { return found }
   is_vowel_suffix = starts_with_any(suffix, "aeiouy")
   is_i_suffix = suffix.starts_with("i")
 

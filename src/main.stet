@@ -1,7 +1,8 @@
 // The command itself: reads the word list, and reports its mistakes or writes the result.
 import cli
 import io
-import ./entries { Entry }
+import ./entries
+import ./words { Word }
 
 // Shows how words are built. Each line of FILE, or of standard input, is a word and its parts,
 // as in: unhopeful = un- hope -ful
@@ -15,16 +16,16 @@ const program = "word-panels"
 type Failure = bad_list(List<Text>) | read_failed(Text) | write_failed(Text)
 
 // Every mistake is reported at once, so that the list can be mended in one go.
-fn parse_list(input: [u8]) -> List<Entry> {
+fn parse_list(input: [u8]) -> List<Word> {
   text = input.utf8() else fail Failure.bad_list(["save the word list as plain text, in UTF-8"])
-  var found = List<Entry>(), mistakes = List<Text>()
+  var found = List<Word>(), mistakes = List<Text>()
   for index, line in text.trim_prefix("\u{feff}").lines() {
     entry = entries.parse_line(line) catch mistake {
       mistakes.push("line {index + 1}: {mistake.message()}")
       continue
     }
 
-    if entry is some(word) { found.push(word) }
+    if entry is some(parsed) { found.push(Word(parsed)) }
   }
 
   if not mistakes.is_empty() { fail Failure.bad_list(mistakes) }
@@ -37,9 +38,20 @@ fn run(options: Options) {
     fail Failure.read_failed("{e}")
   }
 
-  sums = parse_list(input).map(entry => "{entry.parts().join(" + ")} = {entry.spelling}\n")
+  list = parse_list(input)
+  mention_exceptions(list)
+  sums = list.map(word => "{word.runs().map(run => run.letters).join(" + ")} = {word.spelling}\n")
   io.with_stdout(add => add(sums.join(""))) catch e {
     fail Failure.write_failed("the output is incomplete: {e}")
+  }
+}
+
+// A typing mistake looks just like an exception, so each one is pointed out.
+fn mention_exceptions(list: [Word]) {
+  for word in list {
+    if word.has_exception() {
+      tell("'{word.spelling}' fits no known pattern, so it's marked as an exception")
+    }
   }
 }
 

@@ -37,3 +37,12 @@ test "a list that is empty, missing or not text is refused" with scenarios {
     expect run_command("x") == failure(2, ["\"x\": no such file or folder"])
   })
 }
+
+test "an exception is pointed out, in case it's a typing mistake" with scenarios {
+  with_tool(() => {
+    outcome = run_command("", input: "hoping = hope -ing\nhopefull = hope -ful\n")
+    expect outcome.exit_code == 0
+    expect outcome.stderr
+      == "word-panels: 'hopefull' fits no known pattern, so it's marked as an exception\n"
+  })
+}

@@ -1,0 +1,140 @@
+// Lines a word's parts up with its spelling, to find what happened at each join.
+//
+// It's a search for the cheapest way to walk through the parts and the spelling together. Keeping a
+// letter is free, a regular change is cheap, and an exception, which can explain anything, is dear.
+import ./changes { Edit, Join }
+
+const regular_cost = 3
+const exception_cost = 20
+
+// An exception also pays for each byte that it touches, so that it's as small as it can be. A cut
+// after the join costs more than one before it, so "fully" loses the l of "full" and not of "ly".
+const cut_before_cost = 2
+const added_cost = 2
+const cut_after_cost = 3
+
+// How far the walk has got, in bytes. `offset` is in the part, and is none within an exception at
+// the join after the part. `spelled` is in the spelling.
+data Place { part: Int, offset: Int?, spelled: Int }
+
+data Step { cost: Int, from: Place?, to: Place }
+
+// The letters of one part that are still there in the spelling.
+data Kept { start: Int, end: Int, spelled_start: Int, spelled_end: Int }
+
+// Returns an edit for each join. `joins[i]` is between `parts[i]` and `parts[i + 1]`.
+pub fn find_edits(parts: [Text], joins: [Join], spelling: Str) -> List<Edit> {
+  require joins.size > 0, parts.size == joins.size + 1
+  claim result.size == joins.size
+
+  kept = kept_letters(cheapest_walk(parts, joins, spelling))
+  List.filled_by(joins.size, i => Edit {
+    cut_before: parts[i][kept[i].end..],
+    added: spelling[kept[i].spelled_end..kept[i + 1].spelled_start],
+    cut_after: parts[i + 1][..kept[i + 1].start],
+  })
+}
+
+// Dijkstra's algorithm. The graph is never built, since a regular word visits very little of it.
+fn cheapest_walk(parts: [Text], joins: [Join], spelling: Str) -> List<Place> {
+  regular_edits = joins.map(join => join.regular_changes().map(change => change.letters))
+  goal = Place { part: joins.size, offset: parts[joins.size].size, spelled: spelling.size }
+  var came_from = Map<Place, Place?>(), queue = Heap<Step>()
+  queue.push(Step { cost: 0, from: none, to: Place { part: 0, offset: 0, spelled: 0 } }, is_cheaper)
+  while not came_from.has(goal) {
+    step = queue.pop(is_cheaper) else panic("exceptions can spell any word")
+    if came_from.has(step.to) { continue }
+    came_from[step.to] = step.from
+    for (cost, to) in moves(step.to, parts, regular_edits, spelling) {
+      if not came_from.has(to) {
+        queue.push(Step { cost: step.cost + cost, from: step.to, to }, is_cheaper)
+      }
+    }
+  }
+
+  var walk: List<Place> = [goal], place = goal
+  while came_from[place] is some(previous) {
+    walk.push(previous)
+    place = previous
+  }
+
+  walk.reversed()
+}
+
+fn is_cheaper(a: Step, b: Step) -> Bool { a.cost < b.cost }
+
+// The places that are one move away, each with the cost of the move.
+fn moves(
+  from: Place,
+  parts: [Text],
+  regular_edits: [List<Edit>],
+  spelling: Str,
+) -> List<(Int, Place)> {
+  Place { part, spelled, .. } = from
+  unspelled = spelling[spelled..]
+  next_letter = unspelled.chars.first()
+  var found = List<(Int, Place)>()
+
+  // An exception can add another letter, or end anywhere in the next part.
+  offset = from.offset else {
+    if next_letter is some(letter) {
+      size = letter.utf8_size()
+      found.push((added_cost * size, Place { ..from, spelled: spelled + size }))
+    }
+
+    for cut in letter_boundaries(parts[part + 1]) {
+      found.push((cut_after_cost * cut, Place { part: part + 1, offset: cut, spelled }))
+    }
+
+    return found
+  }
+
+  rest = parts[part][offset..]
+  if next_letter is some(letter) and rest.chars.first() == letter {
+    size = letter.utf8_size()
+    found.push((0, Place { part, offset: offset + size, spelled: spelled + size }))
+  }
+
+  // The last part has no join after it.
+  edits = regular_edits.get(part) else return found
+  for letters in edits {
+    if rest == letters.cut_before and unspelled.starts_with(letters.added) {
+      cost = if letters == Edit {} { 0 } else { regular_cost }
+      found.push((cost, Place { part: part + 1, offset: 0, spelled: spelled + letters.added.size }))
+    }
+  }
+
+  found.push((exception_cost + cut_before_cost * rest.size, Place { part, offset: none, spelled }))
+  found
+}
+
+fn letter_boundaries(text: Str) -> List<Int> {
+  var boundaries: List<Int> = [0], end = 0
+  for letter in text.chars {
+    end += letter.utf8_size()
+    boundaries.push(end)
+  }
+
+  boundaries
+}
+
+// A walk enters every part once, in order.
+fn kept_letters(walk: [Place]) -> List<Kept> {
+  var kept = List<Kept>()
+  for place in walk {
+    offset = place.offset else continue
+    if place.part == kept.size {
+      kept.push(Kept {
+        start: offset,
+        end: offset,
+        spelled_start: place.spelled,
+        spelled_end: place.spelled,
+      })
+    } else {
+      kept[place.part].end = offset
+      kept[place.part].spelled_end = place.spelled
+    }
+  }
+
+  kept
+}

@@ -1,0 +1,128 @@
+import ./samples { word }
+
+// Each change in reading order, as "kind cut+cut>added".
+fn changes_in(line: Str) -> Text {
+  found = word(line)
+  (found.prefixes.reversed() + found.suffixes)
+    .map(affix => {
+      Change { kind, letters } = affix.change
+      if kind == :plain {
+        "plain"
+      } else {
+        "{kind.name} {letters.cut_before}+{letters.cut_after}>{letters.added}"
+      }
+    })
+    .join(", ")
+}
+
+test "regular changes are found at their joins" {
+  (line, expected) = each(
+    ("hope", ""),
+    ("unhopeful = un- hope -ful", "plain, plain"),
+    ("hoping = hope -ing", "dropped e+>"),
+    ("hoped = hope -ed", "dropped e+>"),
+    ("hopping = hop -ing", "doubled +>p"),
+    ("opening = open -ing", "plain"),
+    ("noticeable = notice -able", "plain"),
+    ("unluckily = un- luck -y -ly", "plain, plain, changed y+>i"),
+    ("dying = die -ing", "changed ie+>y"),
+    ("knives = knife -s", "changed fe+>ve"),
+    ("panicking = panic -ing", "added +>k"),
+    ("re-entries = re- entry -s", "added +>-, changed y+>ie"),
+    (
+      "unaccommodating = un- ad- con- mode -ate -ing",
+      "plain, changed d+>c, changed n+>m, dropped e+>, dropped e+>",
+    ),
+    (
+      "irreversibility = in- re- verse -ible -ity",
+      "changed n+>r, plain, dropped e+>, changed le+>il",
+    ),
+  )
+  expect changes_in(line) == expected
+  expect not word(line).has_exception()
+}
+
+test "any other change is an exception, which is as small as it can be" {
+  (line, expected) = each(
+    ("truly = true -ly", "exception e+>"),
+    ("daily = day -ly", "exception y+>i"),
+    ("fully = full -ly", "exception l+>"),
+    ("hopping = hope -ing", "exception e+>p"),
+    ("description = de- scribe -ion", "plain, exception be+>pt"),
+    ("expiring = ex- spire -ing", "exception +s>, dropped e+>"),
+    ("went = go -ed", "exception go+ed>went"),
+    ("unsung = un- sing", "exception +si>su"),
+    ("mice = mouse", "exception ouse+>ice"),
+    ("happi = happy", "exception y+>i"),
+    ("crèmeux = créme -ux", "exception éme+>ème"),
+  )
+  expect changes_in(line) == expected
+  expect word(line).has_exception()
+}
+
+test "the spelling is divided by where its letters came from" {
+  expect word("unhappiness = un- happy -ness").runs().map(run => "{run.role.name} {run.letters}")
+    == ["prefix un", "base happ", "added i", "suffix ness"]
+}
+
+test "a change can't cut letters that its part lacks, or that another change has cut" {
+  cut_end = Affix {
+    letters: "s",
+    change: Change { kind: :exception, letters: Edit { cut_before: "e" } },
+  }
+
+  cut_start = Affix {
+    letters: "a",
+    change: Change { kind: :exception, letters: Edit { cut_after: "e" } },
+  }
+
+  expect spell([cut_start], "eve", [cut_end]) == "avs"
+  expect spell([], "hop", [cut_end]) is none
+  expect spell([cut_start], "e", [cut_end]) is none
+}
+
+// Few letters, so that parts and spellings overlap and patterns apply.
+type Letter = e | y | i | n | p | s | accented
+type Letters = List<Letter> where 1 <= it.size <= 6
+type Parts = List<Letters> where it.size <= 3
+
+fn text_of(letters: [Letter]) -> Text {
+  letters.map(letter => if letter == :accented { "é" } else { letter.name }).join("")
+}
+
+test "any spelling is reproduced from any parts, which stay as they were entered" (
+  spelling: Letters,
+  prefixes: Parts,
+  base: Letters,
+  suffixes: Parts,
+) {
+  entry = Entry {
+    spelling: text_of(spelling),
+    prefixes: prefixes.map(text_of),
+    base: text_of(base),
+    suffixes: suffixes.map(text_of),
+  }
+
+  found = Word(entry)
+  var built = found.base
+  for affix in found.prefixes {
+    built = affix.change.letters.apply(affix.letters, built) else "?"
+  }
+
+  for affix in found.suffixes {
+    built = affix.change.letters.apply(built, affix.letters) else "?"
+  }
+
+  expect built == entry.spelling
+  expect found.prefixes.reversed().map(affix => affix.letters) == entry.prefixes
+  expect found.suffixes.map(affix => affix.letters).filter(part => part != "") == entry.suffixes
+}
+
+test "a word that a known pattern spells is never an exception" (stem: Letters, suffix: Letters) {
+  base = text_of(stem)
+  ending = text_of(suffix)
+  for change in Join { side: :suffix, before: base, after: ending }.regular_changes() {
+    spelling = change.letters.apply(base, ending) else panic("a pattern fits its parts")
+    expect not Word(Entry { spelling, prefixes: [], base, suffixes: [ending] }).has_exception()
+  }
+}
