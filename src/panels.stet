@@ -1,0 +1,154 @@
+// Groups words into families by their base, and splits a large family by its endings.
+import ./blocks { Block }
+import ./words { Chain, Word }
+
+pub type WordLimit = Int where it >= 1, "has to be at least 1"
+
+// This is panel `number`, counted from 1, of the `count` that its family has.
+pub type Panel {
+  pub readonly base: Text,
+  pub readonly number: Int,
+  pub readonly count: Int,
+  pub readonly words: List<Word>,
+  pub readonly blocks: List<Block>,
+}
+  // The paths across a panel are exactly its words.
+  claim every word in @words { word.base == @base }
+  claim blocks.has_every_word(@blocks, @words)
+  claim blocks.has_only_words(@blocks, @words)
+
+// Families stay in the order in which they were entered. A repeated word is shown once.
+pub fn make_panels(list: [Word], max_words: WordLimit) -> List<Panel> {
+  claim every word in list {
+    any panel in result { panel.words.has(word) }
+  }
+
+  claim every panel in result { list_has_all(list, panel.words) }
+  claim every panel in result { 1 <= panel.words.size <= max_words }
+
+  families = Set.of(list).keys().group_by(word => word.base).entry_list()
+  var panels = List<Panel>()
+  for at, family in families {
+    invariant every done in families[..at] {
+      every word in done.value {
+        any panel in panels { panel.words.has(word) }
+      }
+    }
+
+    invariant every panel in panels { list_has_all(list, panel.words) }
+    invariant every panel in panels { 1 <= panel.words.size <= max_words }
+
+    panels.append(family_panels(family.key, family.value, max_words))
+  }
+
+  panels
+}
+
+spec fn list_has_all(list: [Word], some_words: [Word]) -> Bool {
+  every word in some_words { list.has(word) }
+}
+
+// Whether the shares hold all of these words and no others, and each fills one panel.
+spec fn divides(shares: [List<Word>], list: [Word], max_words: Int) -> Bool {
+  (every word in list {
+    any share in shares { share.has(word) }
+  }) and (every share in shares { list_has_all(list, share) and 1 <= share.size <= max_words })
+}
+
+fn family_panels(base: Str, family: [Word], max_words: WordLimit) -> List<Panel> {
+  proved require every word in family { word.base == base }
+  claim every word in family {
+    any panel in result { panel.words.has(word) }
+  }
+
+  claim every panel in result { list_has_all(family, panel.words) }
+  claim every panel in result { 1 <= panel.words.size <= max_words }
+
+  shares = split(family.sorted_by(alphabetical), 0, max_words)
+  List.filled_by(shares.size, index => Panel {
+    base,
+    number: index + 1,
+    count: shares.size,
+    words: shares[index],
+    blocks: blocks.arrange(shares[index]),
+  })
+}
+
+fn alphabetical(word: Word) -> (List<Text>, List<Text>, Text) {
+  (letters_of(word.suffixes), letters_of(word.prefixes), word.spelling)
+}
+
+fn letters_of(chain: Chain) -> List<Text> { chain.map(affix => affix.letters) }
+
+// Divides words that share their first `depth` suffixes by their next one. Endings that fit in a
+// panel come first, and then each that needs panels of its own.
+fn split(family: [Word], depth: Size, max_words: WordLimit) -> List<List<Word>> {
+  claim divides(result, family, max_words)
+
+  endings = family.group_by(word => word.suffixes.get(depth)?.letters).entry_list()
+  var small = List<List<Word>>(), large = List<List<Word>>()
+  for at, ending in endings {
+    invariant every done in endings[..at] {
+      every word in done.value {
+        small.any(group => group.has(word)) or large.any(share => share.has(word))
+      }
+    }
+
+    invariant every group in small { list_has_all(family, group) and 1 <= group.size <= max_words }
+    invariant every share in large { list_has_all(family, share) and 1 <= share.size <= max_words }
+
+    group = ending.value
+    if group.size <= max_words {
+      small.push(group)
+    } else if ending.key is none {
+      // These differ only in their prefixes.
+      large.append(pack(group.map(word => [word]), max_words))
+    } else {
+      large.append(split(group, depth + 1, max_words))
+    }
+  }
+
+  pack(small, max_words) + large
+}
+
+// Fills panels with whole groups, in order. It aims for even panels, so that nine words make five
+// and four, and not eight and one.
+fn pack(groups: [List<Word>], max_words: WordLimit) -> List<List<Word>> {
+  proved require every group in groups { 1 <= group.size <= max_words }
+  claim every group in groups {
+    every word in group { result.any(share => share.has(word)) }
+  }
+
+  claim every share in result {
+    every word in share { groups.any(group => group.has(word)) }
+  }
+
+  claim every share in result { 1 <= share.size <= max_words }
+
+  if groups.is_empty() { return [] }
+  total = groups.sum(group => group.size)
+  fair_share = total.ceil_div(total.ceil_div(max_words))
+
+  var shares = List<List<Word>>()
+  for at, group in groups {
+    invariant every done in groups[..at] {
+      every word in done { shares.any(share => share.has(word)) }
+    }
+
+    invariant every share in shares {
+      every word in share { groups.any(source => source.has(word)) }
+    }
+
+    invariant every share in shares { 1 <= share.size <= max_words }
+
+    if shares.last() is some(last)
+        and last.size < fair_share
+        and last.size + group.size <= max_words {
+      shares[shares.size - 1].extend(group)
+    } else {
+      shares.push(group)
+    }
+  }
+
+  shares
+}

@@ -1,0 +1,70 @@
+import ./samples { Sample, word }
+
+// Each panel as "base number/count: words".
+fn divided(lines: [Str], max_words: WordLimit) -> List<Text> {
+  make_panels(lines.map(word), max_words).map(panel => {
+    "{panel.base} {panel.number}/{panel.count}: {panel.words.map(found => found.spelling).join(" ")}"
+  })
+}
+
+const hope: List<Str> = [
+  "hoping = hope -ing",
+  "hopelessly = hope -less -ly",
+  "hopeful = hope -ful",
+  "hope",
+  "hopefully = hope -ful -ly",
+  "unhopeful = un- hope -ful",
+  "hopeless = hope -less",
+]
+
+test "words are grouped by base, and a repeated word is shown once" {
+  expect divided(["hopping = hop -ing", "hoping = hope -ing", "hop", "hop = hop"], 8)
+    == ["hop 1/1: hop hopping", "hope 1/1: hoping"]
+}
+
+test "one spelling with two sets of parts is in both families" {
+  expect divided(["unionized = union -ize -ed", "unionized = un- ion -ize -ed"], 8)
+    == ["union 1/1: unionized", "ion 1/1: unionized"]
+}
+
+test "a family that just fits isn't split" { expect divided(hope, 7).size == 1 }
+
+test "a large family is split between its endings" {
+  expect divided(hope, 6)
+    == ["hope 1/2: hope hopeful unhopeful hopefully", "hope 2/2: hoping hopeless hopelessly"]
+}
+
+test "an ending that's too large is split by the next suffix" {
+  expect divided(hope, 2) == [
+    "hope 1/4: hope hoping",
+    "hope 2/4: hopeless hopelessly",
+    "hope 3/4: hopeful unhopeful",
+    "hope 4/4: hopefully",
+  ]
+}
+
+test "words that differ only in their prefixes are split evenly" {
+  expect divided(["do", "undo = un- do", "redo = re- do", "outdo = out- do"], 3)
+    == ["do 1/2: do outdo", "do 2/2: redo undo"]
+}
+
+type SmallLimit = Int where 1 <= it <= 9
+
+test "each word is in one panel, with all that share an ending that fits" (
+  chosen: List<Sample>,
+  max_words: SmallLimit,
+) {
+  list = Set.of(samples.words_of(chosen)).keys()
+  panels = make_panels(list, max_words)
+  for found in list {
+    [panel] = panels.filter(panel => panel.words.has(found)) else panic("it isn't in one panel")
+    for depth in 0..=3 {
+      ending = letters_of(found.suffixes).first_items(depth).map(letters => copy letters)
+      relatives = list.filter(other => {
+        other.base == found.base and letters_of(other.suffixes).first_items(depth) == ending
+      })
+
+      if relatives.size <= max_words { expect relatives.all(other => panel.words.has(other)) }
+    }
+  }
+}
