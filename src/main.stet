@@ -2,13 +2,19 @@
 import cli
 import io
 import ./entries
+import ./layout
+import ./panels { WordLimit }
+import ./svg
 import ./words { Word }
 
-// Shows how words are built. Each line of FILE, or of standard input, is a word and its parts,
-// as in: unhopeful = un- hope -ful
-data Options { file: cli.FileOrDash? }
+// Draws word families as SVG panels. Each line of FILE, or of standard input, is a word and its
+// parts, as in: unhopeful = un- hope -ful
+data Options {
+  file: cli.FileOrDash?,
+  max_words: WordLimit = 8,  // split a family that has more than N words
+}
 
-Options is cli.Cli { file as "FILE" }
+Options is cli.Cli { file as "FILE", max_words as "--max-words N" }
 
 const program = "word-panels"
 
@@ -40,8 +46,8 @@ fn run(options: Options) {
 
   list = parse_list(input)
   mention_exceptions(list)
-  sums = list.map(word => "{word.runs().map(run => run.letters).join(" + ")} = {word.spelling}\n")
-  io.with_stdout(add => add(sums.join(""))) catch e {
+  drawings = panels.make_panels(list, options.max_words).map(layout.draw)
+  io.with_stdout(add => add(svg.document(drawings))) catch e {
     fail Failure.write_failed("the output is incomplete: {e}")
   }
 }

@@ -13,8 +13,9 @@ fn failure(exit_code: Int, messages: [Str]) -> CommandResult {
 
 test "the list comes from a file or from standard input" with scenarios {
   with_tool(() => {
-    expected = CommandResult { stdout: "hope = hope\nun + hope + ful = unhopeful\n" }
-    expect run_command("words.txt") == expected
+    expected = run_command("words.txt")
+    expect expected.exit_code == 0 and expected.stderr == ""
+    expect expected.stdout.contains("<desc>Words built on hope: hope, unhopeful</desc>")
     expect run_command("", input: word_list) == expected
     expect run_command("-", input: "\u{feff}" + word_list.replace("\n", "\r\n")) == expected
   })
@@ -44,5 +45,14 @@ test "an exception is pointed out, in case it's a typing mistake" with scenarios
     expect outcome.exit_code == 0
     expect outcome.stderr
       == "word-panels: 'hopefull' fits no known pattern, so it's marked as an exception\n"
+  })
+}
+
+test "--max-words decides when a family is split" with scenarios {
+  with_tool(() => {
+    expect run_command("words.txt").stdout.count("<desc>") == 1
+    expect run_command("words.txt --max-words 1").stdout.count("<desc>") == 2
+    refused = run_command("words.txt --max-words 0")
+    expect refused.exit_code == 2 and refused.stderr.contains("has to be at least 1")
   })
 }

@@ -1,0 +1,205 @@
+// Places a panel's parts on the page.
+//
+// The base is in the middle, with a wing of prefixes to its left and one of suffixes to its right.
+// Each chain of affixes has a row, and an affix that several rows share is one tall tile. Every
+// link is horizontal, so no two cross.
+import ./changes { Side }
+import ./marks { Mark }
+import ./panels { Panel }
+import ./svg { Drawing, Fill, Rect, Shape, Span }
+import ./words { Chain, Word }
+
+const margin = 48
+const header_height = 190
+const row_height = 88
+const block_gap = 44
+const tile_gap = 16  // between one tile and the next below it
+const tile_padding = 22
+const min_tile_width = 92
+const link_length = 48     // at a plain join, and from the outermost tile to a start or a stop
+const mark_clearance = 20  // the link that shows on each side of a mark
+
+const instruction = "Start at a triangle. Follow the line to a dot."
+
+// An affix that's shared by the rows from `first_row` up to `end_row`. `depth` counts outward from
+// the base, and the mark is on the join that faces the base.
+data Tile { letters: Text, mark: Mark?, depth: Int, first_row: Int, end_row: Int }
+
+fn nest(side: Side, base: Str, chains: [Chain]) -> List<Tile> {
+  var tiles = List<Tile>()
+  for depth in 0..deepest(chains) {
+    var first_row = 0
+    for rows in chains.chunks_by(chain => copy chain.first_items(depth + 1)) {
+      end_row = first_row + rows.size
+      if rows[0].get(depth) is some(affix) {
+        inner: Str = if depth == 0 { base } else { rows[0][depth - 1].letters }
+        mark = match side {
+          :prefix => marks.mark_for(affix.change, affix.letters, inner)
+          :suffix => marks.mark_for(affix.change, inner, affix.letters)
+        }
+
+        tiles.push(Tile { letters: affix.letters, mark, depth, first_row, end_row })
+      }
+
+      first_row = end_row
+    }
+  }
+
+  tiles
+}
+
+fn deepest(chains: [Chain]) -> Int { chains.map(chain => chain.size).max() else 0 }
+
+// The distances from the base at which the tiles of one depth begin and end.
+data Column { near: Int, far: Int }
+
+// All the blocks of a panel share their columns, so that their bases line up.
+fn measure_columns(side: Side, base: Str, chains: [Chain]) -> List<Column> {
+  var columns = List<Column>(), far = 0
+  for tiles in nest(side, base, chains).chunks_by(tile => tile.depth) {
+    var gap = link_length, width = 0
+    for tile in tiles {
+      if tile.mark is some(mark) { gap = max(gap, mark.width() + 2 * mark_clearance) }
+      if not tile.letters.is_empty() { width = max(width, tile_width(tile.letters)) }
+    }
+
+    columns.push(Column { near: far + gap, far: far + gap + width })
+    far += gap + width
+  }
+
+  columns
+}
+
+fn tile_width(letters: Str) -> Int {
+  max(min_tile_width, svg.text_width([Span { text: letters }], :part) + 2 * tile_padding)
+}
+
+// The distance from the base to the starts or the stops.
+fn reach(columns: [Column]) -> Int { (columns.last()?.far else 0) + link_length }
+
+// One side of a panel. `edge` is the x of the base's edge on that side.
+data Wing { side: Side, edge: Int, columns: List<Column> }
+
+fn Wing.x(self, distance: Int) -> Int {
+  match @side {
+    :prefix => @edge - distance
+    :suffix => @edge + distance
+  }
+}
+
+// The distance to the far edge of this many columns.
+fn Wing.past(self, count: Int) -> Int {
+  if count == 0 { 0 } else { @columns[count - 1].far }
+}
+
+fn Wing.link(self, near: Int, far: Int, y: Int) -> Shape {
+  :link(min(@x(near), @x(far)), max(@x(near), @x(far)), y)
+}
+
+// The strip of the page that a block takes, divided evenly into rows.
+data Band { top: Int, height: Int, rows: Int }
+
+fn Band.row_top(self, row: Int) -> Int { @top + @height * row / @rows }
+
+fn Band.middle(self, first_row: Int, end_row: Int) -> Int {
+  (@row_top(first_row) + @row_top(end_row)) / 2
+}
+
+fn Band.tile(
+  self,
+  fill: Fill,
+  letters: Str,
+  x: Int,
+  width: Int,
+  first_row: Int,
+  end_row: Int,
+) -> List<Shape> {
+  top = @row_top(first_row)
+  [
+    :box(
+      Rect { x, y: top + tile_gap / 2, width, height: @row_top(end_row) - top - tile_gap },
+      fill,
+    ),
+    :writing(x + width / 2, @middle(first_row, end_row), :middle, :part, [Span { text: letters }]),
+  ]
+}
+
+fn Wing.shapes(self, base: Str, chains: [Chain], top: Int, height: Int) -> List<Shape> {
+  band = Band { top, height, rows: chains.size }
+  var shapes = List<Shape>()
+
+  // A path only ends at a start or a stop, so a word that's the beginning of a longer one has its
+  // own. The empty suffix of "mice = mouse" has no tile, and its mark sits on this link.
+  for row, chain in chains {
+    y = band.middle(row, row + 1)
+    tile_count = chain.count(affix => not affix.letters.is_empty())
+    end = reach(@columns)
+    shapes.push(@link(@past(tile_count), end, y))
+    shapes.push(match @side {
+      :prefix => :start(@x(end), y)
+      :suffix => :stop(@x(end), y)
+    })
+  }
+
+  for tile in nest(@side, base, chains) {
+    Column { near, far } = @columns[tile.depth]
+    inner = @past(tile.depth)
+    y = band.middle(tile.first_row, tile.end_row)
+    if not tile.letters.is_empty() {
+      fill: Fill = match @side {
+        :prefix => :prefix
+        :suffix => :suffix
+      }
+
+      left = min(@x(near), @x(far))
+      shapes.push(@link(inner, near, y))
+      shapes.append(band.tile(fill, tile.letters, left, far - near, tile.first_row, tile.end_row))
+    }
+
+    if tile.mark is some(mark) { shapes.append(mark.shapes(@x((inner + near) / 2), y)) }
+  }
+
+  shapes
+}
+
+pub fn draw(panel: Panel) -> Drawing {
+  prefix_columns = measure_columns(:prefix, panel.base, panel.words.map(word => word.prefixes))
+  suffix_columns = measure_columns(:suffix, panel.base, panel.words.map(word => word.suffixes))
+  base_width = tile_width(panel.base)
+  left = Wing { side: :prefix, edge: margin + 10 + reach(prefix_columns), columns: prefix_columns }
+  right = Wing { side: :suffix, edge: left.edge + base_width, columns: suffix_columns }
+
+  title = title_of(panel)
+  width = margin + max(
+    right.x(reach(right.columns)),
+    margin + max(svg.text_width(title, :title), svg.text_width(note(instruction), :note)),
+  )
+
+  var shapes: List<Shape> = [
+    :writing(margin, 62, :start, :title, title),
+    :writing(margin, 112, :start, :note, note(instruction)),
+  ]
+
+  var top = header_height
+  for block in panel.blocks {
+    height = block.row_count() * row_height
+    shapes.push(:divider(margin, width - margin, top - block_gap / 2))
+    shapes.append(left.shapes(panel.base, block.prefixes, top, height))
+    shapes.append(right.shapes(panel.base, block.suffixes, top, height))
+    shapes.append(
+      Band { top, height, rows: 1 }.tile(:base, panel.base, left.edge, base_width, 0, 1)
+    )
+    top += height + block_gap
+  }
+
+  spellings = panel.words.map(word => word.spelling).join(", ")
+  Drawing { description: "Words built on {panel.base}: {spellings}", width, height: top, shapes }
+}
+
+fn title_of(panel: Panel) -> List<Span> {
+  name = Span { text: panel.base, is_bold: true }
+  if panel.count == 1 { return [name] }
+  [name, Span { text: " ({panel.number} of {panel.count})", ink: :quiet }]
+}
+
+fn note(text: Str) -> List<Span> { [Span { text, ink: :quiet }] }
