@@ -45,7 +45,7 @@ pub fn arrange(list: [Word]) -> List<Block> {
   if height(by_suffix) < height(by_prefix) { by_suffix } else { by_prefix }
 }
 
-// Each block counts as a row more, for the finished words below it.
+// Each block counts as a row more, since it repeats the base and needs space around it.
 fn height(blocks: [Block]) -> Int { blocks.sum(block => block.row_count() + 1) }
 
 data Rectangle { keys: List<Chain>, partners: List<Chain> }

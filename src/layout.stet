@@ -2,7 +2,7 @@
 //
 // The base is in the middle, with a wing of prefixes to its left and one of suffixes to its right.
 // Each chain of affixes has a row, and an affix that several rows share is one tall tile. Every
-// link is horizontal, so no two cross.
+// link is horizontal, so no two cross. The finished words are on the far right.
 import ./changes { Side }
 import ./marks { Mark }
 import ./panels { Panel }
@@ -10,8 +10,11 @@ import ./svg { Drawing, Fill, Rect, Shape, Span }
 import ./words { Chain, Word }
 
 const margin = 48
-const header_height = 190
+const headings_y = 168
+const header_height = 216
 const row_height = 88
+const word_height = 56
+const word_gap = 44  // between the stops and the finished words
 const block_gap = 44
 const tile_gap = 16  // between one tile and the next below it
 const tile_padding = 22
@@ -124,6 +127,12 @@ fn Band.tile(
   ]
 }
 
+fn Wing.headings(self) -> List<Shape> {
+  @columns.filter(column => column.far > column.near).map(column => {
+    Shape.writing(@x((column.near + column.far) / 2), headings_y, :middle, :note, note(@side.name))
+  })
+}
+
 fn Wing.shapes(self, base: Str, chains: [Chain], top: Int, height: Int) -> List<Shape> {
   band = Band { top, height, rows: chains.size }
   var shapes = List<Shape>()
@@ -168,32 +177,58 @@ pub fn draw(panel: Panel) -> Drawing {
   base_width = tile_width(panel.base)
   left = Wing { side: :prefix, edge: margin + 10 + reach(prefix_columns), columns: prefix_columns }
   right = Wing { side: :suffix, edge: left.edge + base_width, columns: suffix_columns }
+  words_x = right.x(reach(right.columns)) + word_gap
 
   title = title_of(panel)
-  width = margin + max(
-    right.x(reach(right.columns)),
-    margin + max(svg.text_width(title, :title), svg.text_width(note(instruction), :note)),
-  )
+  var width =
+    2 * margin + max(svg.text_width(title, :title), svg.text_width(note(instruction), :note))
+  for word in panel.words {
+    width = max(width, words_x + svg.text_width(finished(word), :word) + margin)
+  }
 
   var shapes: List<Shape> = [
     :writing(margin, 62, :start, :title, title),
     :writing(margin, 112, :start, :note, note(instruction)),
+    :writing(left.edge + base_width / 2, headings_y, :middle, :note, note("base")),
+    :writing(words_x, headings_y, :start, :note, note("word")),
   ]
 
+  shapes.append(left.headings() + right.headings())
+
+  word_for = Map.of(panel.words, word => ((word.prefixes, word.suffixes), finished(word)))
   var top = header_height
   for block in panel.blocks {
-    height = block.row_count() * row_height
+    word_count = block.prefixes.size * block.suffixes.size
+    height = max(block.row_count() * row_height, word_count * word_height)
     shapes.push(:divider(margin, width - margin, top - block_gap / 2))
     shapes.append(left.shapes(panel.base, block.prefixes, top, height))
     shapes.append(right.shapes(panel.base, block.suffixes, top, height))
     shapes.append(
       Band { top, height, rows: 1 }.tile(:base, panel.base, left.edge, base_width, 0, 1)
     )
+
+    // Each finished word is beside the stop at which its path ends.
+    lines = Band { top, height, rows: word_count }
+    paths = block.suffixes.flat_map(ending => block.prefixes.map(start => (start, ending)))
+    for line, path in paths {
+      shapes.push(:writing(words_x, lines.middle(line, line + 1), :start, :word, word_for[path]))
+    }
+
     top += height + block_gap
   }
 
   spellings = panel.words.map(word => word.spelling).join(", ")
   Drawing { description: "Words built on {panel.base}: {spellings}", width, height: top, shapes }
+}
+
+// A word's letters have the colors of the parts that they came from, and new ones are bold.
+fn finished(word: Word) -> List<Span> {
+  word.runs().map(run => match run.role {
+    :prefix => Span { text: run.letters, ink: :prefix }
+    :base => Span { text: run.letters }
+    :suffix => Span { text: run.letters, ink: :suffix }
+    :added => Span { text: run.letters, ink: :change, is_bold: true }
+  })
 }
 
 fn title_of(panel: Panel) -> List<Span> {
