@@ -1,4 +1,5 @@
-import ./samples { word }
+import ./reader
+import ./samples { Nonsense, Sample, word }
 
 fn drawn(lines: [Str]) -> Drawing { draw(panels.make_panels(lines.map(word), 8)[0]) }
 
@@ -31,4 +32,44 @@ test "a base that changes by itself has a mark, but no suffix" {
   expect texts(drawing, :part) == ["mouse"]
   expect texts(drawing, :mark) == ["mouse → mice"]
   expect texts(drawing, :note)[1..] == ["base", "word", "exception"]
+}
+
+// Draws the words, and checks that the paths in the SVG spell each of them once, and nothing else.
+fn expect_to_read_back(list: [Word], max_words: panels.WordLimit) {
+  if list.is_empty() { return }
+  pictures = reader.pictures(svg.document(panels.make_panels(list, max_words).map(draw)))
+  for picture in pictures {
+    expect picture.spellings().sorted() == picture.finished_words.sorted()
+    expect picture.finished_words.size <= max_words
+    expect not picture.is_crowded(16)
+  }
+
+  expect pictures.flat_map(picture => picture.spellings()).sorted()
+    == Set.of(list).map(found => found.spelling).sorted()
+}
+
+type SmallLimit = Int where 1 <= it <= 12
+
+test "the paths in a picture spell exactly the listed words" (
+  chosen: List<Sample>,
+  max_words: SmallLimit,
+) {
+  expect_to_read_back(samples.words_of(chosen), max_words)
+}
+
+test "every sample at once can be read back" {
+  all = samples.Start.all.flat_map(start => samples.Ending.all.map(ending => Sample {
+    start,
+    ending,
+  }))
+
+  expect_to_read_back(samples.words_of(all), each(1, 8, 100))
+}
+
+test "the marks on any exception give the exact spelling" (nonsense: Nonsense) {
+  expect_to_read_back([Word(nonsense.entry())], 8)
+}
+
+test "a mark between two equal parts says which one changes" {
+  expect_to_read_back([word(each("xre = re- re", "rex = re- re", "re = re- re"))], 8)
 }

@@ -33,9 +33,12 @@ fn rewriting(letters: Edit, before: Str, after: Str) -> List<Span> {
   Edit { cut_before, added, cut_after } = letters
   if cut_before.is_empty() and cut_after.is_empty() { return addition(added, :exception) }
 
-  head = if cut_before.is_empty() { "" } else { before.trim_suffix(cut_before) }
-  tail = if cut_after.is_empty() { "" } else { after.trim_prefix(cut_after) }
-  plus = if cut_before.is_empty() or cut_after.is_empty() { "" } else { " + " }
+  // If the parts are alike, showing one wouldn't say which of them changes.
+  shows_before = not cut_before.is_empty() or before == after
+  shows_after = not cut_after.is_empty() or before == after
+  head = if shows_before { before.trim_suffix(cut_before) } else { "" }
+  tail = if shows_after { after.trim_prefix(cut_after) } else { "" }
+  plus = if shows_before and shows_after { " + " } else { "" }
   is_all_cut = head.is_empty() and added.is_empty() and tail.is_empty()
   source: List<Span> = [
     plain(head),

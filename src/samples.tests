@@ -1,5 +1,5 @@
 // Words for the other tests to use.
-import ./entries
+import ./entries { Entry }
 import ./words { Word }
 
 pub fn word(line: Str) -> Word {
@@ -42,3 +42,24 @@ pub fn Sample.spelling(self) -> Text { "{@start.letters}{@ending.letters}" }
 pub fn Sample.line(self) -> Text { "{@spelling()} = {@start.parts} {@ending.parts}" }
 
 pub fn words_of(samples: [Sample]) -> List<Word> { samples.map(sample => word(sample.line())) }
+
+// Few letters, so that parts and spellings overlap and patterns apply.
+pub type Letter = e | y | i | n | p | s | accented
+pub type Letters = List<Letter> where 1 <= it.size <= 6
+pub type Parts = List<Letters> where it.size <= 3
+
+pub fn text_of(letters: [Letter]) -> Text {
+  letters.map(letter => if letter == :accented { "é" } else { letter.name }).join("")
+}
+
+// A spelling that has nothing to do with its parts.
+pub data Nonsense { spelling: Letters, prefixes: Parts, base: Letters, suffixes: Parts }
+
+pub fn Nonsense.entry(self) -> Entry {
+  Entry {
+    spelling: text_of(@spelling),
+    prefixes: @prefixes.map(text_of),
+    base: text_of(@base),
+    suffixes: @suffixes.map(text_of),
+  }
+}

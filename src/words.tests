@@ -1,4 +1,4 @@
-import ./samples { word }
+import ./samples { Letters, Nonsense, text_of, word }
 
 // Each change in reading order, as "kind cut+cut>added".
 fn changes_in(line: Str) -> Text {
@@ -81,28 +81,10 @@ test "a change can't cut letters that its part lacks, or that another change has
   expect spell([cut_start], "e", [cut_end]) is none
 }
 
-// Few letters, so that parts and spellings overlap and patterns apply.
-type Letter = e | y | i | n | p | s | accented
-type Letters = List<Letter> where 1 <= it.size <= 6
-type Parts = List<Letters> where it.size <= 3
-
-fn text_of(letters: [Letter]) -> Text {
-  letters.map(letter => if letter == :accented { "é" } else { letter.name }).join("")
-}
-
 test "any spelling is reproduced from any parts, which stay as they were entered" (
-  spelling: Letters,
-  prefixes: Parts,
-  base: Letters,
-  suffixes: Parts,
+  nonsense: Nonsense,
 ) {
-  entry = Entry {
-    spelling: text_of(spelling),
-    prefixes: prefixes.map(text_of),
-    base: text_of(base),
-    suffixes: suffixes.map(text_of),
-  }
-
+  entry = nonsense.entry()
   found = Word(entry)
   var built = found.base
   for affix in found.prefixes {
