@@ -2,8 +2,9 @@
 import cli
 import io
 import ./entries
+import ./folder
 import ./layout
-import ./panels { WordLimit }
+import ./panels { Panel, WordLimit }
 import ./svg
 import ./words { Word }
 
@@ -11,10 +12,13 @@ import ./words { Word }
 // parts, as in: unhopeful = un- hope -ful
 data Options {
   file: cli.FileOrDash?,
+  out: cli.File?,            // save each panel in this folder, and don't print them as one sheet
   max_words: WordLimit = 8,  // split a family that has more than N words
 }
 
-Options is cli.Cli { file as "FILE", max_words as "--max-words N" }
+Options is cli.Cli {
+  file as "FILE", out as "-o --out FOLDER", max_words as "--max-words N"
+}
 
 const program = "word-panels"
 
@@ -46,9 +50,20 @@ fn run(options: Options) {
 
   list = parse_list(input)
   mention_exceptions(list)
-  drawings = panels.make_panels(list, options.max_words).map(layout.draw)
-  io.with_stdout(add => add(svg.document(drawings))) catch e {
+  all_panels = panels.make_panels(list, options.max_words)
+  write_panels(all_panels, options.out) catch e {
     fail Failure.write_failed("the output is incomplete: {e}")
+  }
+}
+
+fn write_panels(all_panels: [Panel], out: cli.File?) {
+  target = out else return io.with_stdout(add => add(svg.document(all_panels.map(layout.draw))))
+  saved = folder.save(all_panels, target.path())
+  for name in saved.names { Console.print(name) }
+
+  // It may be an old panel with a mistake in it, but it isn't ours to remove.
+  for name in saved.others {
+    tell("{name} is also in the folder, and isn't from this list")
   }
 }
 

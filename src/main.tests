@@ -56,3 +56,35 @@ test "--max-words decides when a family is split" with scenarios {
     expect refused.exit_code == 2 and refused.stderr.contains("has to be at least 1")
   })
 }
+
+test "--out saves each panel, and points out files that are left from before" with scenarios {
+  with_tool(() => {
+    expect run_command("words.txt --out week/1 --max-words 1")
+      == CommandResult { stdout: "hope-1.svg\nhope-2.svg\n" }
+    second = scenarios.read_file("week/1/hope-2.svg") else ""
+    expect second.contains("<desc>Words built on hope: unhopeful</desc>")
+
+    expect run_command("words.txt -o week/1") == CommandResult {
+      stdout: "hope-1.svg\n",
+      stderr: "word-panels: hope-2.svg is also in the folder, and isn't from this list\n",
+    }
+
+    expect scenarios.read_file("week/1/hope-1.svg") == run_command("words.txt").stdout
+    expect scenarios.read_file("week/1/hope-2.svg") == second
+  })
+}
+
+test "a list with a mistake saves nothing" with scenarios {
+  with_tool(() => {
+    expect run_command("--out panels", input: "hope\nhope!\n").exit_code == 1
+    expect scenarios.read_file("panels/hope-1.svg") is none
+  })
+}
+
+test "a folder that can't be made is reported, and the list isn't harmed" with scenarios {
+  with_tool(() => {
+    outcome = run_command("words.txt --out words.txt")
+    expect outcome.exit_code == 3 and outcome.stderr.contains("the output is incomplete")
+    expect scenarios.read_file("words.txt") == word_list
+  })
+}

@@ -1,0 +1,45 @@
+// Saves each panel as a file of its own, for printing or for a slide.
+import io
+import unicode
+import ./layout
+import ./panels { Panel }
+import ./svg
+
+// This leaves room for the number in the 255 bytes that a file system allows a name.
+const max_stem_bytes = 100
+
+// Names such as hope-1.svg, which stay the same when other families are added to the list. Bases
+// that differ only in case are numbered together, since many disks can't tell them apart.
+fn file_names(bases: [Text]) -> List<Text> {
+  var used = Map<Text, Int>(), names = List<Text>()
+  for base in bases {
+    stem = copy unicode.fold_full(base).first_bytes(max_stem_bytes)
+    used.increment(stem)
+    names.push("{stem}-{used[stem]}.svg")
+  }
+
+  names
+}
+
+// `others` are the SVG files in the folder that this run didn't write.
+pub data Saved { names: List<Text>, others: List<Text> }
+
+pub fn save(all_panels: [Panel], folder: Path) -> Saved {
+  names = file_names(all_panels.map(panel => panel.base))
+  io.make_folders(folder)
+  for at, panel in all_panels {
+    // A panel can always be made again, so it needn't survive a power cut.
+    io.save("{folder}/{names[at]}", svg.document([layout.draw(panel)]), durable: false)
+  }
+
+  written = Set.of(names)
+  others = io.list_names(folder).filter(name => name.ends_with(".svg") and not written.has(name))
+  Saved { names, others }
+}
+
+test "every panel gets a name of its own" {
+  expect file_names(["hope", "hope", "Polish", "polish"])
+    == ["hope-1.svg", "hope-2.svg", "polish-1.svg", "polish-2.svg"]
+  long = "é".repeat(50)
+  expect file_names([long + "a", long + "b"]) == ["{long}-1.svg", "{long}-2.svg"]
+}
