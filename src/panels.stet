@@ -64,7 +64,7 @@ fn family_panels(base: Str, family: [Word], max_words: WordLimit) -> List<Panel>
   claim every panel in result { list_has_all(family, panel.words) }
   claim every panel in result { 1 <= panel.words.size <= max_words }
 
-  shares = split(family.sorted_by(alphabetical), 0, max_words)
+  shares = split(family.sorted_by(alphabetical), max_words)
   List.filled_by(shares.size, index => Panel {
     base,
     number: index + 1,
@@ -80,12 +80,25 @@ fn alphabetical(word: Word) -> (List<Text>, List<Text>, Text) {
 
 fn letters_of(chain: Chain) -> List<Text> { chain.map(affix => affix.letters) }
 
-// Divides words that share their first `depth` suffixes by their next one. Endings that fit in a
-// panel come first, and then each that needs panels of its own.
-fn split(family: [Word], depth: Size, max_words: WordLimit) -> List<List<Word>> {
+// How many suffixes, counting from the base, all these words have in common.
+fn shared_depth(family: [Word]) -> Int {
+  first = family.first() else return 0
+  for depth, affix in first.suffixes {
+    if family.any(word => word.suffixes.get(depth)?.letters != affix.letters) { return depth }
+  }
+
+  first.suffixes.size
+}
+
+// Divides words by the first suffix in which they differ. Endings that fit in a panel come first,
+// and then each that needs panels of its own.
+fn split(family: [Word], max_words: WordLimit) -> List<List<Word>> {
   claim divides(result, family, max_words)
 
+  depth = shared_depth(family)
   endings = family.group_by(word => word.suffixes.get(depth)?.letters).entry_list()
+  prove every word in family { endings.any(ending => ending.value.has(word)) }
+
   var small = List<List<Word>>(), large = List<List<Word>>()
   for at, ending in endings {
     invariant every done in endings[..at] {
@@ -104,11 +117,20 @@ fn split(family: [Word], depth: Size, max_words: WordLimit) -> List<List<Word>> 
       // These differ only in their prefixes.
       large.append(pack(group.map(word => [word]), max_words))
     } else {
-      large.append(split(group, depth + 1, max_words))
+      large.append(split(group, max_words))
     }
   }
 
-  pack(small, max_words) + large
+  packed = pack(small, max_words)
+  prove every word in family {
+    small.any(group => group.has(word)) or large.any(share => share.has(word))
+  }
+
+  prove every word in family {
+    packed.any(share => share.has(word)) or large.any(share => share.has(word))
+  }
+
+  packed + large
 }
 
 // Fills panels with whole groups, in order. It aims for even panels, so that nine words make five

@@ -1,0 +1,30 @@
+#!/bin/sh
+# Runs lists that are far larger than a course's through the built program, $PROGRAM.
+set -e
+
+count_paths() { grep -c '<text class="word"' "$1"; }
+
+# Many families, of ten words each.
+awk 'BEGIN { for (i = 0; i < 20000; i++) { b = int(i / 10); print "unb" b "ing" i " = un- b" b "e -ing -" i } }' > many.txt
+"$PROGRAM" many.txt > sheet.svg
+test "$(count_paths sheet.svg)" = 20000
+"$PROGRAM" many.txt --out panels > names
+test "$(sort -u names | wc -l)" = 4000
+test "$(ls panels | wc -l)" = 4000
+
+# One family, split and whole.
+awk 'BEGIN { for (i = 0; i < 20000; i++) print "p" i % 7 "hop" i % 3001 " = p" i % 7 "- hop -" i % 3001 }' > family.txt
+for limit in 8 20000; do
+  "$PROGRAM" family.txt --max-words $limit > sheet.svg
+  test "$(count_paths sheet.svg)" = 20000
+done
+
+# A family that's split only after a thousand shared suffixes.
+awk 'BEGIN { for (i = 0; i < 1000; i++) { w = w "s"; p = p " -s" }; for (i = 0; i < 9; i++) print "a" w i " = a" p " -" i }' > deep.txt
+"$PROGRAM" deep.txt > sheet.svg
+test "$(count_paths sheet.svg)" = 9
+
+# A long spelling that has nothing to do with its parts.
+awk 'BEGIN { for (i = 0; i < 250; i++) { w = w "abcd"; p = p "bd" }; print w " = " p " -" p }' > long.txt
+"$PROGRAM" long.txt > sheet.svg 2> err
+grep -q exception sheet.svg
