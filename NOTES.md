@@ -15,3 +15,21 @@
 4. A change that fits no known pattern is labeled as an exception, and a regular one isn't.
 5. A panel is never crowded: a large family is split, and words that share an ending stay together
    if they fit in one panel.
+
+## Other rules that a user would notice
+- Every mistake in a list is reported with its line, and then nothing is drawn. A list with no words
+  is a mistake.
+- A word may hold letters, digits, accents, apostrophes and hyphens. Accents are normalized (NFC),
+  and an en dash counts as a hyphen.
+- A word has one base. In a compound, the other is entered as a prefix or a suffix. A connecting
+  vowel such as `-o-` can be on either side.
+- Capitals count: `Polish` and `polish` are two families, and `Hopeful = hope -ful` is an exception.
+- A repeated line is shown once. One spelling with two sets of parts is shown both ways.
+- Families are in the order entered. Within one, words are sorted by suffix and then by prefix, and
+  an ending that needs several panels comes after those that don't.
+- A panel repeats its base where one copy would let a path spell an unlisted word.
+- Parts that join unchanged get no mark, even where a pattern could have applied, as in "ageing".
+- A change inside a part is an exception at one of its joins. With no affix, as in `mice = mouse`,
+  it's marked after the base.
+- `--out` makes the folder, replaces files of the same name and prints the names. It removes
+  nothing, and points out any other SVG files there. A file is named for its base, in lower case.
