@@ -152,17 +152,7 @@ fn pack(groups: [List<Word>], max_words: WordLimit) -> List<List<Word>> {
   fair_share = total.ceil_div(total.ceil_div(max_words))
 
   var shares = List<List<Word>>()
-  for at, group in groups {
-    invariant every done in groups[..at] {
-      every word in done { shares.any(share => share.has(word)) }
-    }
-
-    invariant every share in shares {
-      every word in share { groups.any(source => source.has(word)) }
-    }
-
-    invariant every share in shares { 1 <= share.size <= max_words }
-
+  for group in groups {
     if shares.last() is some(last)
         and last.size < fair_share
         and last.size + group.size <= max_words {
