@@ -23,7 +23,18 @@ test "the patterns before a suffix" {
     ("able", "ity", "dropped ablity, changed ability"),
     ("leaf", "s", "changed leaves"),
     ("knife", "es", "dropped knifes, changed knives"),
+    ("leaf", "es", "changed leaves"),
+    ("knife", "s", "changed knives"),
+    ("soliloquy", "s", "changed soliloquies"),
+    ("gym", "y", "doubled gymmy"),
     ("box", "s", "added boxes"),
+    ("kiss", "s", "added kisses"),
+    ("waltz", "s", "added waltzes"),
+    ("church", "s", "added churches"),
+    ("wish", "s", "added wishes"),
+    ("hero", "s", "added heroes"),
+    ("zinc", "y", "added zincky"),
+    ("zinc", "ing", "added zincking"),
     ("panic", "ed", "doubled panicced, added panicked"),
   )
   expect spellings(:suffix, stem, suffix) == expected
@@ -40,8 +51,59 @@ test "a pattern doesn't apply outside its conditions" {
     ("cat", "s"),
     ("music", "ly"),
     ("in", "possible"),
+    ("gentle", "ness"),
+    ("tie", "s"),
+    ("play", "ing"),
+    ("play", "s"),
+    ("leaf", "let"),
+    ("knife", "ful"),
+    ("month", "s"),
+    ("wish", "ful"),
+    ("box", "es"),
+    ("zinc", "ate"),
   )
   expect spellings(:suffix, stem, suffix) == ""
+}
+
+test "a pattern that's for one suffix doesn't apply before others" {
+  expect spellings(:suffix, "able", "ism") == "dropped ablism"
+  expect spellings(:suffix, "agile", "ity") == "dropped agility"
+  expect spellings(:suffix, "die", "ed") == "dropped died"
+}
+
+const alphabet = "abcdefghijklmnopqrstuvwxyz"
+
+// The letters that allow a change of this kind, when each in turn takes the place of the ?.
+fn letters_allowing(kind: Kind, stem: Str, suffix: Str) -> Text {
+  alphabet.char_list()
+    .map(letter => "{letter}")
+    .filter(letter => {
+      before = stem.replace("?", letter)
+      after = suffix.replace("?", letter)
+      Join { side: :suffix, before, after }.regular_changes().any(known => known.kind == kind)
+    })
+    .join("")
+}
+
+test letters_allowing {
+  :dropped, "hope", "?"   => "aeiouy"
+  :dropped, "hop?", "ed"  => "e"
+  :dropped, "logy", "?"   => "i"
+  :doubled, "hop", "?"    => "aeiouy"
+  :doubled, "ho?", "ed"   => "bcdfgklmnprstvz"
+  :doubled, "hoo?", "ed"  => "l"
+  :doubled, "h?p", "ed"   => "aeiouy"
+  :doubled, "?op", "ed"   => "bcdfghjklmnpqrstvwxyz"
+  :changed, "t?y", "ed"   => "bcdfghjklmnpqrstvwxyz"
+  :changed, "try", "?"    => "abcdefghjklmnopqrstuvwxyz"
+  :changed, "die", "?"    => "i"
+  :changed, "a?le", "ity" => "b"
+  :changed, "leaf", "?"   => "s"
+  :added, "a?", "s"       => "osxz"
+  :added, "a?h", "s"      => "cs"
+  :added, "box", "?"      => "s"
+  :added, "zinc", "?"     => "eiy"
+  :added, "zin?", "ed"    => "c"
 }
 
 test "a prefix can change to suit the next letter, or take a hyphen" {
@@ -50,6 +112,38 @@ test "a prefix can change to suit the next letter, or take a hyphen" {
   expect spellings(:prefix, "ad", "quire") == "added ad-quire, changed acquire"
   expect spellings(:prefix, "un", "pack") == "added un-pack"
   expect spellings(:prefix, "re", "enter") == "added re-enter"
+}
+
+// For each prefix that changes, a word for every letter that changes it, as "stem:word".
+const suited_prefixes: List<(Str, Str)> = [
+  ("ad", "breviate:abbreviate count:account fix:affix grieve:aggrieve lot:allot nul:annul"),
+  ("ad", "prove:approve quit:acquit range:arrange sure:assure tune:attune"),
+  ("com", "cave:concave dense:condense firm:confirm genial:congenial join:conjoin lapse:collapse"),
+  ("com", "note:connote quest:conquest rode:corrode sent:consent test:contest voke:convoke"),
+  ("con", "bine:combine lect:collect mit:commit press:compress rect:correct"),
+  ("dis", "fuse:diffuse"),
+  ("en", "body:embody mesh:emmesh power:empower"),
+  ("ex", "face:efface"),
+  ("in", "balance:imbalance legal:illegal mobile:immobile pure:impure regular:irregular"),
+  ("ob", "cur:occur fend:offend press:oppress"),
+  ("sub", "ceed:succeed fix:suffix gest:suggest mon:summon press:suppress rogate:surrogate"),
+  ("syn", "biosis:symbiosis logism:syllogism metry:symmetry pathy:sympathy"),
+]
+
+test "a prefix changes as it does in these words, and before no other letter" {
+  for prefix in suited_prefixes.map(row => row.0) + ["un", "re", "non", "ab", "trans", "main"] {
+    examples = suited_prefixes.filter(row => row.0 == prefix).flat_map(row => row.1.words().list())
+    for example in examples {
+      (stem, some(spelling)) = example.cut(':') else panic("{example} has no colon")
+      expect spellings(:prefix, prefix, stem) == "added {prefix}-{stem}, changed {spelling}"
+    }
+
+    for letter in alphabet.chars {
+      if not examples.any(example => example.chars.first() == letter) {
+        expect spellings(:prefix, prefix, "{letter}a") == "added {prefix}-{letter}a"
+      }
+    }
+  }
 }
 
 test "an edit that no pattern allows is an exception" {
