@@ -5,7 +5,9 @@
 import ./changes { Edit, Join }
 
 const regular_cost = 3
-const exception_cost = 20
+
+// It's never less than a regular change at every join, so a regular word can't get an exception.
+fn exception_cost(join_count: Int) -> Int { max(20, regular_cost * join_count) }
 
 // An exception also pays for each byte that it touches, so that it's as small as it can be. A cut
 // after the join costs more than one before it, so "fully" loses the l of "full" and not of "ly".
@@ -104,7 +106,8 @@ fn moves(
     }
   }
 
-  found.push((exception_cost + cut_before_cost * rest.size, Place { part, offset: none, spelled }))
+  opening_cost = exception_cost(regular_edits.size) + cut_before_cost * rest.size
+  found.push((opening_cost, Place { part, offset: none, spelled }))
   found
 }
 

@@ -108,3 +108,69 @@ test "a word that a known pattern spells is never an exception" (stem: Letters, 
     expect not Word(Entry { spelling, prefixes: [], base, suffixes: [ending] }).has_exception()
   }
 }
+
+// Between them, these parts meet every known pattern. Made-up letters add overlaps between parts.
+const prefixes: List<Str> = ["in", "con", "com", "ad", "sub", "ob", "ex", "dis", "en", "syn", "re"]
+
+const stems: List<Str> = [
+  "pose", "mit", "fable", "lie", "fly", "rife", "leaf", "mimic", "box", "bush",
+]
+
+const suffixes: List<Str> = ["y", "ly", "s", "es", "ing", "ity", "able", "ate", "ic", "al", "ify"]
+
+type Part = real(u8) | made_up(Letters)
+
+fn Part.text(self, real_parts: [Str]) -> Text {
+  match self {
+    :real(choice) => real_parts[Int(choice) % real_parts.size]
+    :made_up(letters) => text_of(letters)
+  }
+}
+
+// Each affix comes with a number that chooses among the regular changes at its join.
+type Affixes = List<(Part, u8)> where it.size <= 4
+
+data Regular { prefixes: Affixes, base: Part, suffixes: Affixes }
+
+// The spelling is made by the chosen changes. Small numbers choose those that aren't plain.
+fn Regular.entry(self) -> Entry {
+  var entry = Entry {
+    spelling: "",
+    prefixes: @prefixes.map(affix => affix.0.text(prefixes)),
+    base: @base.text(stems),
+    suffixes: @suffixes.map(affix => affix.0.text(suffixes)),
+  }
+
+  parts = entry.parts()
+  entry.spelling = parts[0]
+  for at, (_, choice) in @prefixes + @suffixes {
+    side: changes.Side = if at < @prefixes.size { :prefix } else { :suffix }
+    allowed = Join { side, before: parts[at], after: parts[at + 1] }.regular_changes().reversed()
+    letters = allowed[Int(choice) % allowed.size].letters
+    entry.spelling = letters.apply(entry.spelling, parts[at + 1]) else panic("a pattern fits")
+  }
+
+  entry
+}
+
+fn exception_count(found: Word) -> Int {
+  (found.prefixes + found.suffixes).count(affix => affix.change.kind == :exception)
+}
+
+test "a word with regular changes on both sides has no exception" (regular: Regular) {
+  found = Word(regular.entry())
+  expect exception_count(found) == 0 and not found.has_exception()
+}
+
+test "one stray letter doesn't turn a word's other changes into exceptions" (regular: Regular) {
+  entry = regular.entry()
+  found = Word(Entry { ..entry, spelling: entry.spelling + "qx", suffixes: entry.suffixes + ["x"] })
+  expect exception_count(found) == 1 and found.has_exception()
+}
+
+test "no number of regular changes is mistaken for one exception" {
+  // Each -ee drops an e. One exception could take as many from the base.
+  count = each(1, 8, 20, 21, 40)
+  run = "e".repeat(count)
+  expect not word("h{run}{run}d = h{run} {"-ee ".repeat(count)} -ed").has_exception()
+}
