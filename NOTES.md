@@ -24,6 +24,8 @@
 - A word has one base. In a compound, the other is entered as a prefix or a suffix. A connecting
   vowel such as `-o-` can be on either side.
 - Capitals count: `Polish` and `polish` are two families, and `Hopeful = hope -ful` is an exception.
+  But the known patterns hold in capitals too, as in `HOPING = HOPE -ING`. Letters that are added
+  after a capital may be in either case.
 - A repeated line is shown once. One spelling with two sets of parts is shown both ways.
 - Families are in the order entered. Within one, words are sorted by suffix and then by prefix, and
   an ending that needs several panels comes after those that don't.

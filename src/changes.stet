@@ -34,12 +34,27 @@ pub fn Join.classify(self, letters: Edit) -> Change {
 // The changes that a known pattern allows here, and the plain join. Which of them happened is up to
 // the word's spelling: it's "hopping" but "opening".
 pub fn Join.regular_changes(self) -> List<Change> {
+  before = @before.lower_ascii()
   patterns = match @side {
-    :prefix => prefix_patterns(@before.lower_ascii(), @after.lower_ascii())
-    :suffix => suffix_patterns(@before.lower_ascii(), @after.lower_ascii())
+    :prefix => prefix_patterns(before, @after.lower_ascii())
+    :suffix => suffix_patterns(before, @after.lower_ascii())
   }
 
-  [Change {}] + patterns
+  if before == @before { return [Change {}] + patterns }
+  [Change {}] + patterns.flat_map(known => with_capitals(known, @before))
+}
+
+// The patterns are written in lower case, but cut a part's letters as they were entered. What they
+// add after a capital may be in either case, as in "BOXES" and "FAXes".
+fn with_capitals(known: Change, before: Str) -> List<Change> {
+  Edit { cut_before, added, .. } = known.letters
+  cut = before.last_bytes(cut_before.size)
+  var found: List<Change> = [change(known.kind, cut, added)]
+  if before.bytes.last() is some('A'..='Z') {
+    found.push_unique(change(known.kind, cut, added.upper_ascii()))
+  }
+
+  found
 }
 
 fn change(kind: Kind, cut_before: Str, added: Str) -> Change {

@@ -167,3 +167,13 @@ test "any two parts have regular changes that only cut the first" (
 ) {
   expect Join { side, before, after }.regular_changes().all(known => known.letters.cut_after == "")
 }
+
+test "a regular change only cuts letters that its part has" (
+  side: Side,
+  before: Text,
+  after: Text,
+) {
+  for known in Join { side, before, after }.regular_changes() {
+    expect known.letters.apply(before, after) is not none
+  }
+}

@@ -42,6 +42,22 @@ test "regular changes are found at their joins" {
   expect not word(line).has_exception()
 }
 
+test "a regular change is regular in capitals too" {
+  (line, expected) = each(
+    ("HOPING = HOPE -ING", "dropped E+>"),
+    ("HOPing = HOPE -ing", "dropped E+>"),
+    ("HOPPING = HOP -ING", "doubled +>P"),
+    ("HAPPiness = HAPPY -ness", "changed Y+>i"),
+    ("ILLEGAL = IN- LEGAL", "changed N+>L"),
+    ("BOXES = BOX -S", "added +>E"),
+    ("FAXes = FAX -s", "added +>e"),
+    ("Hoping = Hope -ing", "dropped e+>"),
+    ("BoxEs = Box -s", "exception +>E"),
+    ("Hopeful = hope -ful", "exception hope+>Hope"),
+  )
+  expect changes_in(line) == expected
+}
+
 test "any other change is an exception, which is as small as it can be" {
   (line, expected) = each(
     ("truly = true -ly", "exception e+>"),
@@ -160,6 +176,18 @@ fn exception_count(found: Word) -> Int {
 test "a word with regular changes on both sides has no exception" (regular: Regular) {
   found = Word(regular.entry())
   expect exception_count(found) == 0 and not found.has_exception()
+}
+
+test "a regular word has no exception when it's all in capitals" (regular: Regular) {
+  Entry { spelling, prefixes: starts, base, suffixes: endings } = regular.entry()
+  found = Word(Entry {
+    spelling: spelling.upper_ascii(),
+    prefixes: starts.map(part => part.upper_ascii()),
+    base: base.upper_ascii(),
+    suffixes: endings.map(part => part.upper_ascii()),
+  })
+
+  expect not found.has_exception()
 }
 
 test "one stray letter doesn't turn a word's other changes into exceptions" (regular: Regular) {
