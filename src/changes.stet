@@ -22,8 +22,20 @@ pub type Side = prefix | suffix
 // Two neighboring parts, in reading order and as they were entered.
 pub data Join { side: Side, before: Str, after: Str }
 
+// Whether the change has the kind of the known pattern that gives it at this join, or is an
+// exception because none does.
+pub spec fn is_classed_at(join: Join, change: Change) -> Bool {
+  opaque
+  known = join.regular_changes()
+  is_regular = known.any(other => other.letters == change.letters)
+  (change.kind == :exception) == not is_regular
+    and (change.kind == :plain) == (change.letters == Edit {})
+    and (known.has(change) or not is_regular)
+}
+
 pub fn Join.classify(self, letters: Edit) -> Change {
   claim result.letters == letters
+  claim is_classed_at(self, result)
   claim (result.kind == :plain) == (letters == Edit {})
   claim (result.kind == :exception) == not @regular_changes().any(known => known.letters == letters)
 
@@ -34,6 +46,9 @@ pub fn Join.classify(self, letters: Edit) -> Change {
 // The changes that a known pattern allows here, and the plain join. Which of them happened is up to
 // the word's spelling: it's "hopping" but "opening".
 pub fn Join.regular_changes(self) -> List<Change> {
+  claim result.has(Change {})
+  claim every known in result { known == Change {} or is_pattern(known) }
+
   before = @before.lower_ascii()
   patterns = match @side {
     :prefix => prefix_patterns(before, @after.lower_ascii())
@@ -44,11 +59,23 @@ pub fn Join.regular_changes(self) -> List<Change> {
   [Change {}] + patterns.flat_map(known => with_capitals(known, @before))
 }
 
+// Every known pattern changes some letters, and none reaches into the part after the join.
+spec fn is_pattern(known: Change) -> Bool {
+  known.kind != :plain
+    and known.kind != :exception
+    and known.letters.cut_before.size + known.letters.added.size > 0
+    and known.letters.cut_after == ""
+}
+
 // The patterns are written in lower case, but cut a part's letters as they were entered. What they
 // add after a capital may be in either case, as in "BOXES" and "FAXes".
 fn with_capitals(known: Change, before: Str) -> List<Change> {
+  claim if is_pattern(known) {
+    every other in result { is_pattern(other) }
+  }
+
   Edit { cut_before, added, .. } = known.letters
-  cut = before.last_bytes(cut_before.size)
+  cut = before[before.size - cut_before.size..]
   var found: List<Change> = [change(known.kind, cut, added)]
   if before.bytes.last() is some('A'..='Z') {
     found.push_unique(change(known.kind, cut, added.upper_ascii()))
@@ -62,6 +89,8 @@ fn change(kind: Kind, cut_before: Str, added: Str) -> Change {
 }
 
 fn suffix_patterns(stem: Str, suffix: Str) -> List<Change> {
+  claim every known in result { is_pattern(known) }
+
   var found = List<Change>()
   if suffix.is_empty() { return found }
   is_vowel_suffix = starts_with_any(suffix, "aeiouy")
@@ -138,6 +167,8 @@ table assimilated(prefix: Str, next: Char) -> Char? {
 }
 
 fn prefix_patterns(prefix: Str, stem: Str) -> List<Change> {
+  claim every known in result { is_pattern(known) }
+
   // re-enter
   var found: List<Change> = [change(:added, "", "-")]
 

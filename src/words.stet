@@ -18,8 +18,29 @@ pub type Word {
   // Applying the marked changes to the parts reproduces the spelling exactly.
   claim spell(@prefixes, @base, @suffixes) == @spelling
 
+  // Each change is classed at its own join: on its side of the base, and between its own parts.
+  claim are_classed(@prefixes, @base, @suffixes)
+
+spec fn are_classed(prefixes: [Affix], base: Str, suffixes: [Affix]) -> Bool {
+  (every depth, affix in prefixes {
+    inner: Str = if depth == 0 { base } else { prefixes[depth - 1].letters }
+    changes.is_classed_at(Join { side: :prefix, before: affix.letters, after: inner }, affix.change)
+  })
+    and (every depth, affix in suffixes {
+      inner: Str = if depth == 0 { base } else { suffixes[depth - 1].letters }
+      changes.is_classed_at(
+        Join { side: :suffix, before: inner, after: affix.letters },
+        affix.change,
+      )
+    })
+}
+
 pub fn Word.new(entry: Entry) -> Word {
+  // The word is the one that was entered, with the same parts in the same places.
   claim result.spelling == entry.spelling and result.base == entry.base
+  claim result.prefixes.map(affix => affix.letters) == entry.prefixes.reversed()
+  claim result.suffixes.map(affix => affix.letters)
+    == if entry.parts().size == 1 and entry.spelling != entry.base { [""] } else { entry.suffixes }
 
   // A base that changes with no affix, as in "mice = mouse", gets a suffix with no letters, so that
   // there's a join to mark.
@@ -47,6 +68,8 @@ pub fn Word.new(entry: Entry) -> Word {
 
 // The search isn't proved, so its answer is checked before a student can see it.
 fn checked_word(spelling: Str, prefixes: [Affix], base: Str, suffixes: [Affix]) -> Word {
+  proved require are_classed(prefixes, base, suffixes)
+
   if spell(prefixes, base, suffixes) != spelling {
     panic("the changes found have to spell the word")
   }
