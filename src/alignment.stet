@@ -2,6 +2,8 @@
 //
 // It's a search for the cheapest way to walk through the parts and the spelling together. Keeping a
 // letter is free, a regular change is cheap, and an exception, which can explain anything, is dear.
+part proofs/alignment
+
 import ./changes { Edit, Join }
 
 const regular_cost = 3
@@ -28,26 +30,38 @@ data Kept { start: Int, end: Int, spelled_start: Int, spelled_end: Int }
 pub fn find_edits(parts: [Text], joins: [Join], spelling: Str) -> List<Edit> {
   require joins.size > 0, parts.size == joins.size + 1
   claim result.size == joins.size
+  claim changes.spelled_by(parts, result, parts.size) == spelling.bytes
 
-  kept = kept_letters(cheapest_walk(parts, joins, spelling))
-  List.filled_by(joins.size, i => Edit {
+  kept = kept_letters(cheapest_walk(parts, joins, spelling), parts, spelling)
+  edits = List.filled_by(joins.size, i => Edit {
     cut_before: parts[i][kept[i].end..],
     added: spelling[kept[i].spelled_end..kept[i + 1].spelled_start],
     cut_after: parts[i + 1][..kept[i + 1].start],
   })
+
+  proof gaps_spell(parts, spelling, kept, edits, joins.size)
+  edits
 }
 
 // Dijkstra's algorithm. The graph is never built, since a regular word visits very little of it.
 fn cheapest_walk(parts: [Text], joins: [Join], spelling: Str) -> List<Place> {
+  proved require joins.size > 0, parts.size == joins.size + 1
+  claim is_walk(result, parts, spelling)
+
   regular_edits = joins.map(join => join.regular_changes().map(change => change.letters))
   goal = Place { part: joins.size, offset: parts[joins.size].size, spelled: spelling.size }
   var came_from = Map<Place, Place?>(), queue = Heap<Step>()
   queue.push(Step { cost: 0, from: none, to: Place { part: 0, offset: 0, spelled: 0 } }, is_cheaper)
   while not came_from.has(goal) {
+    invariant every step in queue.items() { is_step(step.from, step.to, parts, spelling) }
+    invariant every to, from in came_from { is_step(from, to, parts, spelling) }
+
     step = queue.pop(is_cheaper) else panic("exceptions can spell any word")
     if came_from.has(step.to) { continue }
     came_from[step.to] = step.from
     for (cost, to) in moves(step.to, parts, regular_edits, spelling) {
+      invariant every queued in queue.items() { is_step(queued.from, queued.to, parts, spelling) }
+
       if not came_from.has(to) {
         queue.push(Step { cost: step.cost + cost, from: step.to, to }, is_cheaper)
       }
@@ -56,6 +70,9 @@ fn cheapest_walk(parts: [Text], joins: [Join], spelling: Str) -> List<Place> {
 
   var walk: List<Place> = [goal], place = goal
   while came_from[place] is some(previous) {
+    invariant walk.size > 0 and walk[0] == goal and walk[walk.size - 1] == place
+    invariant every at in 1..walk.size { is_move(walk[at], walk[at - 1], parts, spelling) }
+
     walk.push(previous)
     place = previous
   }
@@ -72,6 +89,9 @@ fn moves(
   regular_edits: [List<Edit>],
   spelling: Str,
 ) -> List<(Int, Place)> {
+  proved require is_inside(from, parts, spelling), regular_edits.size == parts.size - 1
+  claim every move in result { is_move(from, move.1, parts, spelling) }
+
   Place { part, spelled, .. } = from
   unspelled = spelling[spelled..]
   next_letter = unspelled.chars.first()
@@ -85,6 +105,8 @@ fn moves(
     }
 
     for cut in letter_boundaries(parts[part + 1]) {
+      invariant every move in found { is_move(from, move.1, parts, spelling) }
+
       found.push((cut_after_cost * cut, Place { part: part + 1, offset: cut, spelled }))
     }
 
@@ -100,7 +122,11 @@ fn moves(
   // The last part has no join after it.
   edits = regular_edits.get(part) else return found
   for letters in edits {
+    invariant every move in found { is_move(from, move.1, parts, spelling) }
+
     if rest == letters.cut_before and unspelled.starts_with(letters.added) {
+      proof utf8_match(spelling, letters.added, spelled)
+      prove spelling.is_boundary(spelled + letters.added.size)
       cost = if letters == Edit {} { 0 } else { regular_cost }
       found.push((cost, Place { part: part + 1, offset: 0, spelled: spelled + letters.added.size }))
     }
@@ -112,8 +138,14 @@ fn moves(
 }
 
 fn letter_boundaries(text: Str) -> List<Int> {
+  claim every boundary in result { text.is_boundary(boundary) }
+  claim result.has(text.size)
+
   var boundaries: List<Int> = [0], end = 0
   for letter in text.chars {
+    invariant text.is_boundary(end) and _rest == text[end..] and boundaries.has(end)
+    invariant every boundary in boundaries { text.is_boundary(boundary) }
+
     end += letter.utf8_size()
     boundaries.push(end)
   }
@@ -122,9 +154,17 @@ fn letter_boundaries(text: Str) -> List<Int> {
 }
 
 // A walk enters every part once, in order.
-fn kept_letters(walk: [Place]) -> List<Kept> {
+fn kept_letters(walk: [Place], parts: [Text], spelling: Str) -> List<Kept> {
+  proved require is_walk(walk, parts, spelling)
+  claim result.size == parts.size and are_kept(result, parts, spelling)
+  claim result[parts.size - 1].end == parts[parts.size - 1].size
+  claim result[parts.size - 1].spelled_end == spelling.size
+
   var kept = List<Kept>()
-  for place in walk {
+  for at, place in walk {
+    invariant are_kept(kept, parts, spelling)
+    invariant if at == 0 { kept.is_empty() } else { has_reached(kept, walk[at - 1]) }
+
     offset = place.offset else continue
     if place.part == kept.size {
       kept.push(Kept {

@@ -11,6 +11,20 @@ pub fn Edit.apply(self, before: Str, after: Str) -> Text? {
   head + @added + tail
 }
 
+// What the first `count` parts spell, if `edits[i]` is made between `parts[i]` and `parts[i + 1]`.
+// It's none if a part lacks the letters that are cut from it, or if the same ones are cut twice.
+pub spec fn spelled_by(parts: [Text], edits: [Edit], count: Int) -> [u8]? {
+  if count <= 0 { return "".bytes }
+  at = count - 1
+  previous = edits.get(at - 1) else Edit {}
+  next = edits.get(at) else Edit {}
+  so_far = try spelled_by(parts, edits, at)
+  part = try parts.get(at)
+  rest = try part.bytes.strip_prefix(previous.cut_after)
+  kept = try rest.strip_suffix(next.cut_before)
+  so_far + kept + next.added.bytes
+}
+
 // At a plain join, the parts are written as they are.
 pub type Kind = plain | dropped | doubled | changed | added | exception
 

@@ -1,6 +1,8 @@
 // A word whose spelling changes have been worked out.
+part proofs/words
+
 import ./alignment
-import ./changes { Change, Edit, Join }
+import ./changes { Change, Edit, Join, is_classed_at }
 import ./entries { Entry }
 
 // A prefix or a suffix, with the change at its join on the side nearer the base.
@@ -16,23 +18,30 @@ pub type Word {
   pub readonly suffixes: Chain,
 }
   // Applying the marked changes to the parts reproduces the spelling exactly.
-  claim spell(@prefixes, @base, @suffixes) == @spelling
+  claim spell(@prefixes, @base, @suffixes) == @spelling.bytes
 
   // Each change is classed at its own join: on its side of the base, and between its own parts.
   claim are_classed(@prefixes, @base, @suffixes)
 
+spec fn spell(prefixes: [Affix], base: Text, suffixes: [Affix]) -> [u8]? {
+  opaque
+  leading = prefixes.reversed()
+  parts = leading.map(affix => affix.letters) + [base] + suffixes.map(affix => affix.letters)
+  changes.spelled_by(parts, (leading + suffixes).map(affix => affix.change.letters), parts.size)
+}
+
 spec fn are_classed(prefixes: [Affix], base: Str, suffixes: [Affix]) -> Bool {
-  (every depth, affix in prefixes {
+  at_prefixes = every depth, affix in prefixes {
     inner: Str = if depth == 0 { base } else { prefixes[depth - 1].letters }
-    changes.is_classed_at(Join { side: :prefix, before: affix.letters, after: inner }, affix.change)
-  })
-    and (every depth, affix in suffixes {
-      inner: Str = if depth == 0 { base } else { suffixes[depth - 1].letters }
-      changes.is_classed_at(
-        Join { side: :suffix, before: inner, after: affix.letters },
-        affix.change,
-      )
-    })
+    is_classed_at(Join { side: :prefix, before: affix.letters, after: inner }, affix.change)
+  }
+
+  at_suffixes = every depth, affix in suffixes {
+    inner: Str = if depth == 0 { base } else { suffixes[depth - 1].letters }
+    is_classed_at(Join { side: :suffix, before: inner, after: affix.letters }, affix.change)
+  }
+
+  at_prefixes and at_suffixes
 }
 
 pub fn Word.new(entry: Entry) -> Word {
@@ -46,7 +55,7 @@ pub fn Word.new(entry: Entry) -> Word {
   // there's a join to mark.
   is_bare = entry.prefixes.is_empty() and entry.suffixes.is_empty()
   if is_bare and entry.spelling == entry.base {
-    return checked_word(entry.spelling, [], entry.base, [])
+    return Word { spelling: entry.spelling, prefixes: [], base: entry.base, suffixes: [] }
   }
 
   parts = if is_bare { entry.parts() + [""] } else { entry.parts() }
@@ -63,18 +72,15 @@ pub fn Word.new(entry: Entry) -> Word {
     change: joins[i].classify(edits[i]),
   })
 
-  checked_word(entry.spelling, affixes[..base_at].reversed(), entry.base, affixes[base_at..])
-}
-
-// The search isn't proved, so its answer is checked before a student can see it.
-fn checked_word(spelling: Str, prefixes: [Affix], base: Str, suffixes: [Affix]) -> Word {
-  proved require are_classed(prefixes, base, suffixes)
-
-  if spell(prefixes, base, suffixes) != spelling {
-    panic("the changes found have to spell the word")
-  }
-
-  Word { spelling, prefixes, base, suffixes }
+  prefixes = affixes[..base_at].reversed()
+  suffixes = copy affixes[base_at..]
+  prove prefixes.reversed() + suffixes == affixes
+  prove affixes.map(affix => affix.change.letters) == edits
+  prove prefixes.reversed().map(affix => affix.letters)
+      + [entry.base]
+      + suffixes.map(affix => affix.letters)
+    == parts
+  Word { spelling: entry.spelling, prefixes, base: entry.base, suffixes }
 }
 
 pub type Role = prefix | base | suffix | added
@@ -82,32 +88,46 @@ pub type Role = prefix | base | suffix | added
 // What's left of one part in the finished word, or the letters that a change added.
 pub data Run { role: Role, letters: Text }
 
-fn spell(prefixes: [Affix], base: Str, suffixes: [Affix]) -> Text? {
-  apply_changes(prefixes, base, suffixes).map(runs => runs.map(run => run.letters).join(""))
-}
+spec fn letters_in(runs: [Run]) -> [u8] { runs.flat_map(run => run.letters.bytes) }
 
 // Returns none if a change cuts letters that its part doesn't have.
-fn apply_changes(prefixes: [Affix], base: Str, suffixes: [Affix]) -> List<Run>? {
+fn apply_changes(prefixes: [Affix], base: Text, suffixes: [Affix]) -> List<Run>? {
+  claim if result is some(runs) { spell(prefixes, base, suffixes) == letters_in(runs) }
+  claim if spell(prefixes, base, suffixes) is not none { result is not none }
+
   leading = prefixes.reversed()
   edits = (leading + suffixes).map(affix => affix.change.letters)
   parts = leading.map(affix => Run { role: :prefix, letters: affix.letters })
     + [Run { role: :base, letters: base }]
     + suffixes.map(affix => Run { role: :suffix, letters: affix.letters })
 
+  spec texts = leading.map(affix => affix.letters) + [base] + suffixes.map(affix => affix.letters)
+  prove texts.size == parts.size and every i, part in parts { texts[i] == part.letters }
+  prove spell(prefixes, base, suffixes) == changes.spelled_by(texts, edits, texts.size)
+
   var runs = List<Run>(), previous = Edit {}
   for i, part in parts {
+    invariant previous == (edits.get(i - 1) else Edit {})
+    invariant changes.spelled_by(texts, edits, i) == letters_in(runs)
+
     next = edits.get(i) else Edit {}
+    proof a_misfit_spells_nothing(texts, edits, i + 1, texts.size)
+    proof utf8_match(part.letters, previous.cut_after, 0)
     rest = try part.letters.strip_prefix(previous.cut_after)
+    proof utf8_match(rest, next.cut_before, rest.size - next.cut_before.size)
     runs.push(Run { role: part.role, letters: try rest.strip_suffix(next.cut_before) })
     runs.push(Run { role: :added, letters: next.added })
     previous = next
   }
 
+  proof empty_runs_add_nothing(runs)
   runs.filter(run => not run.letters.is_empty())
 }
 
 // The spelling, divided by where its letters came from.
 pub fn Word.runs(self) -> List<Run> {
+  claim letters_in(result) == @spelling.bytes
+
   apply_changes(@prefixes, @base, @suffixes) else panic("a word's changes fit its parts")
 }
 

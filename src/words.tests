@@ -81,6 +81,10 @@ test "the spelling is divided by where its letters came from" {
     == ["prefix un", "base happ", "added i", "suffix ness"]
 }
 
+fn applied(starts: [Affix], base: Str, endings: [Affix]) -> Text? {
+  apply_changes(starts, base, endings).map(runs => runs.map(run => run.letters).join(""))
+}
+
 test "a change can't cut letters that its part lacks, or that another change has cut" {
   cut_end = Affix {
     letters: "s",
@@ -92,9 +96,9 @@ test "a change can't cut letters that its part lacks, or that another change has
     change: Change { kind: :exception, letters: Edit { cut_after: "e" } },
   }
 
-  expect spell([cut_start], "eve", [cut_end]) == "avs"
-  expect spell([], "hop", [cut_end]) is none
-  expect spell([cut_start], "e", [cut_end]) is none
+  expect applied([cut_start], "eve", [cut_end]) == "avs"
+  expect applied([], "hop", [cut_end]) is none
+  expect applied([cut_start], "e", [cut_end]) is none
 }
 
 test "any spelling is reproduced from any parts, which stay as they were entered" (
