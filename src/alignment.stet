@@ -2,6 +2,8 @@
 //
 // It's a search for the cheapest way to walk through the parts and the spelling together. Keeping a
 // letter is free, a regular change is cheap, and an exception, which can explain anything, is dear.
+must only panic explicitly
+
 part proofs/alignment
 
 import ./changes { Edit, Join }
@@ -9,7 +11,7 @@ import ./changes { Edit, Join }
 const regular_cost = 3
 
 // It's never less than a regular change at every join, so a regular word can't get an exception.
-fn exception_cost(join_count: Int) -> Int { max(20, regular_cost * join_count) }
+fn exception_cost(join_count: Size) -> Int { max(20, regular_cost * join_count) }
 
 // An exception also pays for each byte that it touches, so that it's as small as it can be. A cut
 // after the join costs more than one before it, so "fully" loses the l of "full" and not of "ly".
@@ -52,24 +54,44 @@ fn cheapest_walk(parts: [Text], joins: [Join], spelling: Str) -> List<Place> {
   goal = Place { part: joins.size, offset: parts[joins.size].size, spelled: spelling.size }
   var came_from = Map<Place, Place?>(), queue = Heap<Step>()
   queue.push(Step { cost: 0, from: none, to: Place { part: 0, offset: 0, spelled: 0 } }, is_cheaper)
+
+  // The queue always holds a place that can reach the goal, and is further on than any seen so far.
+  spec var furthest = -1
   while not came_from.has(goal) {
     invariant every step in queue.items() { is_step(step.from, step.to, parts, spelling) }
     invariant every to, from in came_from { is_step(from, to, parts, spelling) }
+    invariant every step in queue.items() { step.from is not some(from) or came_from.has(from) }
+    invariant every _, from in came_from { from is not some(place) or came_from.has(place) }
+    invariant every seen, _ in came_from { progress(seen, parts, spelling) <= furthest }
+    invariant furthest >= -1
+    invariant came_from.has(goal)
+      or any step in queue.items() { progress(step.to, parts, spelling) > furthest }
 
-    step = queue.pop(is_cheaper) else panic("exceptions can spell any word")
+    step = queue.pop(is_cheaper) else never
     if came_from.has(step.to) { continue }
     came_from[step.to] = step.from
-    for (cost, to) in moves(step.to, parts, regular_edits, spelling) {
+    spec furthest = max(furthest, progress(step.to, parts, spelling))
+    onward = moves(step.to, parts, regular_edits, spelling)
+    for at, (cost, to) in onward {
       invariant every queued in queue.items() { is_step(queued.from, queued.to, parts, spelling) }
+      invariant every queued in queue.items() {
+        queued.from is not some(from) or came_from.has(from)
+      }
+
+      invariant came_from.has(goal)
+        or (any queued in queue.items() { progress(queued.to, parts, spelling) > furthest })
+        or (any move in onward[at..] { progress(move.1, parts, spelling) > furthest })
 
       if not came_from.has(to) {
-        queue.push(Step { cost: step.cost + cost, from: step.to, to }, is_cheaper)
+        total = step.cost.checked_add(cost) else panic("no word is long enough to cost this much")
+        queue.push(Step { cost: total, from: step.to, to }, is_cheaper)
       }
     }
   }
 
   var walk: List<Place> = [goal], place = goal
   while came_from[place] is some(previous) {
+    invariant came_from.has(place)
     invariant walk.size > 0 and walk[0] == goal and walk[walk.size - 1] == place
     invariant every at in 1..walk.size { is_move(walk[at], walk[at - 1], parts, spelling) }
 
@@ -91,6 +113,11 @@ fn moves(
 ) -> List<(Int, Place)> {
   proved require is_inside(from, parts, spelling), regular_edits.size == parts.size - 1
   claim every move in result { is_move(from, move.1, parts, spelling) }
+  claim if from.part < parts.size - 1 {
+    any move in result {
+      progress(move.1, parts, spelling) > progress(from, parts, spelling)
+    }
+  }
 
   Place { part, spelled, .. } = from
   unspelled = spelling[spelled..]
@@ -104,7 +131,16 @@ fn moves(
       found.push((added_cost * size, Place { ..from, spelled: spelled + size }))
     }
 
-    for cut in letter_boundaries(parts[part + 1]) {
+    cuts = letter_boundaries(parts[part + 1])
+    for at, cut in cuts {
+      invariant if spelled < spelling.size {
+        found.size > 0 and found[0].1.offset is none and found[0].1.spelled > spelled
+      }
+
+      invariant every done in cuts[..at] {
+        any move in found { move.1 == Place { part: part + 1, offset: done, spelled } }
+      }
+
       invariant every move in found { is_move(from, move.1, parts, spelling) }
 
       found.push((cut_after_cost * cut, Place { part: part + 1, offset: cut, spelled }))

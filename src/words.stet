@@ -1,4 +1,6 @@
 // A word whose spelling changes have been worked out.
+must only panic explicitly
+
 part proofs/words
 
 import ./alignment
@@ -128,7 +130,7 @@ fn apply_changes(prefixes: [Affix], base: Text, suffixes: [Affix]) -> List<Run>?
 pub fn Word.runs(self) -> List<Run> {
   claim letters_in(result) == @spelling.bytes
 
-  apply_changes(@prefixes, @base, @suffixes) else panic("a word's changes fit its parts")
+  apply_changes(@prefixes, @base, @suffixes) else never
 }
 
 pub fn Word.has_exception(self) -> Bool {

@@ -32,6 +32,13 @@ spec fn is_goal(place: Place, parts: [Text], spelling: Str) -> Bool {
     and place.spelled == spelling.size
 }
 
+// How far on a place is, or -1 if it may be a dead end. Before the last part, an exception can
+// always take a walk further.
+spec fn progress(place: Place, parts: [Text], spelling: Str) -> Int {
+  if place.part >= parts.size - 1 and not is_goal(place, parts, spelling) { return -1 }
+  2 * place.part + Int(place.offset is none) + place.spelled
+}
+
 spec fn is_step(from: Place?, to: Place, parts: [Text], spelling: Str) -> Bool {
   if from is some(place) { is_move(place, to, parts, spelling) } else { is_start(to) }
 }
