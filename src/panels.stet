@@ -1,4 +1,6 @@
 // Groups words into families by their base, and splits a large family by its endings.
+part proofs/panels
+
 import ./blocks { Block }
 import ./words { Chain, Word }
 
@@ -23,16 +25,29 @@ pub fn make_panels(list: [Word], max_words: WordLimit) -> List<Panel> {
     any panel in result { panel.words.has(word) }
   }
 
+  // Over all the panels, each word is there exactly once.
+  claim every word in list { times_shown(result, word) == 1 }
   claim every panel in result { list_has_all(list, panel.words) }
   claim every panel in result { 1 <= panel.words.size <= max_words }
 
-  families = Set.of(list).keys().group_by(word => word.base).entry_list()
+  distinct = Set.of(list).keys()
+  by_base = distinct.group_by(word => word.base)
+  families = by_base.entry_list()
+  prove every word in list { families.sum(family => times(family.value, word)) == 1 } by {
+    sum_by_groups(distinct, other => other.base, by_base, other => Int(other == word))
+    once_if_distinct(distinct, word)
+  }
+
   var panels = List<Panel>()
   for at, family in families {
     invariant every done in families[..at] {
       every word in done.value {
         any panel in panels { panel.words.has(word) }
       }
+    }
+
+    invariant every word in list {
+      times_shown(panels, word) == families[..at].sum(done => times(done.value, word))
     }
 
     invariant every panel in panels { list_has_all(list, panel.words) }
@@ -42,6 +57,17 @@ pub fn make_panels(list: [Word], max_words: WordLimit) -> List<Panel> {
   }
 
   panels
+}
+
+// How many times the list has this word.
+spec fn times(list: [Word], word: Word) -> Int { list.sum(other => Int(other == word)) }
+
+spec fn times_among(shares: [List<Word>], word: Word) -> Int {
+  shares.sum(share => times(share, word))
+}
+
+spec fn times_shown(panels: [Panel], word: Word) -> Int {
+  panels.sum(panel => times(panel.words, word))
 }
 
 spec fn list_has_all(list: [Word], some_words: [Word]) -> Bool {
@@ -61,6 +87,7 @@ fn family_panels(base: Str, family: [Word], max_words: WordLimit) -> List<Panel>
     any panel in result { panel.words.has(word) }
   }
 
+  claim every word: Word { times_shown(result, word) == times(family, word) }
   claim every panel in result { list_has_all(family, panel.words) }
   claim every panel in result { 1 <= panel.words.size <= max_words }
 
@@ -94,9 +121,22 @@ fn shared_depth(family: [Word]) -> Int {
 // and then each that needs panels of its own.
 fn split(family: [Word], max_words: WordLimit) -> List<List<Word>> {
   claim divides(result, family, max_words)
+  claim every word: Word { times_among(result, word) == times(family, word) }
 
   depth = shared_depth(family)
-  endings = family.group_by(word => word.suffixes.get(depth)?.letters).entry_list()
+  by_ending = family.group_by(word => word.suffixes.get(depth)?.letters)
+  endings = by_ending.entry_list()
+  prove every word: Word {
+    endings.sum(ending => times(ending.value, word)) == times(family, word)
+  } by {
+    sum_by_groups(
+      family,
+      other => other.suffixes.get(depth)?.letters,
+      by_ending,
+      other => Int(other == word),
+    )
+  }
+
   prove every word in family { endings.any(ending => ending.value.has(word)) }
 
   var small = List<List<Word>>(), large = List<List<Word>>()
@@ -107,6 +147,11 @@ fn split(family: [Word], max_words: WordLimit) -> List<List<Word>> {
       }
     }
 
+    invariant every word: Word {
+      times_among(small, word) + times_among(large, word)
+        == endings[..at].sum(done => times(done.value, word))
+    }
+
     invariant every group in small { list_has_all(family, group) and 1 <= group.size <= max_words }
     invariant every share in large { list_has_all(family, share) and 1 <= share.size <= max_words }
 
@@ -115,7 +160,12 @@ fn split(family: [Word], max_words: WordLimit) -> List<List<Word>> {
       small.push(group)
     } else if ending.key is none {
       // These differ only in their prefixes.
-      large.append(pack(group.map(word => [word]), max_words))
+      singles: List<List<Word>> = group.map(word => [word])
+      prove every word: Word { times_among(singles, word) == times(group, word) } by {
+        singles_hold_the_same(singles, group, word)
+      }
+
+      large.append(pack(singles, max_words))
     } else {
       large.append(split(group, max_words))
     }
@@ -146,13 +196,16 @@ fn pack(groups: [List<Word>], max_words: WordLimit) -> List<List<Word>> {
   }
 
   claim every share in result { 1 <= share.size <= max_words }
+  claim every word: Word { times_among(result, word) == times_among(groups, word) }
 
   if groups.is_empty() { return [] }
   total = groups.sum(group => group.size)
   fair_share = total.ceil_div(total.ceil_div(max_words))
 
   var shares = List<List<Word>>()
-  for group in groups {
+  for at, group in groups {
+    invariant every word: Word { times_among(shares, word) == times_among(groups[..at], word) }
+
     if shares.last() is some(last)
         and last.size < fair_share
         and last.size + group.size <= max_words {
