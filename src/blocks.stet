@@ -32,10 +32,26 @@ pub spec fn has_only_words(blocks: [Block], list: [Word]) -> Bool {
   }
 }
 
+// Whether no two paths go through the same affixes.
+pub spec fn has_no_path_twice(blocks: [Block]) -> Bool {
+  every at, block in blocks {
+    block.prefixes.all_distinct(chain => chain)
+      and block.suffixes.all_distinct(chain => chain)
+      and every earlier in blocks[..at] {
+        are_apart(block.prefixes, earlier.prefixes) or are_apart(block.suffixes, earlier.suffixes)
+      }
+  }
+}
+
+spec fn are_apart(chains: [Chain], others: [Chain]) -> Bool {
+  every chain in chains { not others.has(chain) }
+}
+
 // The words have to share a base. Their chains stay in the order in which they first appear.
 pub fn arrange(list: [Word]) -> List<Block> {
   claim has_every_word(result, list)
   claim has_only_words(result, list)
+  claim if list.all_distinct(word => (word.prefixes, word.suffixes)) { has_no_path_twice(result) }
 
   by_prefix = rectangles(list.map(word => (word.prefixes, word.suffixes)))
     .map(found => Block { prefixes: found.keys, suffixes: found.partners })
@@ -62,16 +78,30 @@ fn rectangles(pairs: [(Chain, Chain)]) -> List<Rectangle> {
     }
   }
 
+  claim if pairs.all_distinct(pair => pair) {
+    every at, found in result {
+      found.keys.all_distinct(key => key)
+        and found.partners.all_distinct(partner => partner)
+        and every earlier in result[..at] { are_apart(found.keys, earlier.keys) }
+    }
+  }
+
   partners_of = gather(pairs)
   keys_of = gather(partners_of.map((key, partners) => (partners, key)))
+  prove every partners, keys in keys_of { keys.size > 0 and partners_of.get(keys[0]) == partners }
   keys_of.map((partners, keys) => Rectangle { keys, partners })
 }
 
 // Lists the second items of the pairs under their first.
 fn gather<K: Key + Copy + Owned>(pairs: [(K, Chain)]) -> Map<K, List<Chain>> {
   claim every pair in pairs { result.get(pair.0) is some(chains) and chains.has(pair.1) }
+  claim every _, chains in result { chains.size > 0 }
   claim every key, chains in result {
     every chain in chains { pairs.has((key, chain)) }
+  }
+
+  claim if pairs.all_distinct(pair => pair) {
+    every _, chains in result { chains.all_distinct(chain => chain) }
   }
 
   var gathered = Map<K, List<Chain>>()
@@ -81,7 +111,11 @@ fn gather<K: Key + Copy + Owned>(pairs: [(K, Chain)]) -> Map<K, List<Chain>> {
     }
 
     invariant every key, chains in gathered {
-      every chain in chains { pairs.has((key, chain)) }
+      every chain in chains { pairs[..at].has((key, chain)) }
+    }
+
+    invariant if pairs.all_distinct(other => other) {
+      every _, chains in gathered { chains.all_distinct(chain => chain) }
     }
 
     gathered.get_or_insert(pair.0, []).push(pair.1)

@@ -18,6 +18,7 @@ pub type Panel {
   claim every word in @words { word.base == @base }
   claim blocks.has_every_word(@blocks, @words)
   claim blocks.has_only_words(@blocks, @words)
+  claim blocks.has_no_path_twice(@blocks)
 
 // Families stay in the order in which they were entered. A repeated word is shown once.
 pub fn make_panels(list: [Word], max_words: WordLimit) -> List<Panel> {
@@ -33,6 +34,10 @@ pub fn make_panels(list: [Word], max_words: WordLimit) -> List<Panel> {
   distinct = Set.of(list).keys()
   by_base = distinct.group_by(word => word.base)
   families = by_base.entry_list()
+  prove every family in families { family.value.all_distinct(word => word) } by {
+    family_is_distinct(distinct, family.key)
+  }
+
   prove every word in list { families.sum(family => times(family.value, word)) == 1 } by {
     sum_by_groups(distinct, other => other.base, by_base, other => Int(other == word))
     once_if_distinct(distinct, word)
@@ -53,6 +58,8 @@ pub fn make_panels(list: [Word], max_words: WordLimit) -> List<Panel> {
     invariant every panel in panels { list_has_all(list, panel.words) }
     invariant every panel in panels { 1 <= panel.words.size <= max_words }
 
+    // Without this step, the proof takes a long search.
+    prove list_has_all(list, family.value)
     panels.append(family_panels(family.key, family.value, max_words))
   }
 
@@ -83,6 +90,7 @@ spec fn divides(shares: [List<Word>], list: [Word], max_words: Int) -> Bool {
 
 fn family_panels(base: Str, family: [Word], max_words: WordLimit) -> List<Panel> {
   proved require every word in family { word.base == base }
+  proved require family.all_distinct(word => word)
   claim every word in family {
     any panel in result { panel.words.has(word) }
   }
@@ -92,6 +100,7 @@ fn family_panels(base: Str, family: [Word], max_words: WordLimit) -> List<Panel>
   claim every panel in result { 1 <= panel.words.size <= max_words }
 
   shares = split(family.sorted_by(alphabetical), max_words)
+  proof paths_differ(shares, family, base)
   List.filled_by(shares.size, index => Panel {
     base,
     number: index + 1,
