@@ -31,6 +31,11 @@ pub fn make_panels(list: [Word], max_words: WordLimit) -> List<Panel> {
   claim every panel in result { list_has_all(list, panel.words) }
   claim every panel in result { 1 <= panel.words.size <= max_words }
 
+  // Words that share a base and an ending are in one panel if they fit. So is a whole family.
+  claim every word in list {
+    keeps_together(result.map(panel => panel.words), family_of(list, word.base), max_words)
+  }
+
   distinct = Set.of(list).keys()
   by_base = distinct.group_by(word => word.base)
   families = by_base.entry_list()
@@ -41,6 +46,10 @@ pub fn make_panels(list: [Word], max_words: WordLimit) -> List<Panel> {
   prove every word in list { families.sum(family => times(family.value, word)) == 1 } by {
     sum_by_groups(distinct, other => other.base, by_base, other => Int(other == word))
     once_if_distinct(distinct, word)
+  }
+
+  prove every word in list {
+    any family in families { family.value == family_of(list, word.base) }
   }
 
   var panels = List<Panel>()
@@ -55,12 +64,23 @@ pub fn make_panels(list: [Word], max_words: WordLimit) -> List<Panel> {
       times_shown(panels, word) == families[..at].sum(done => times(done.value, word))
     }
 
+    invariant every done in families[..at] {
+      keeps_together(panels.map(panel => panel.words), done.value, max_words)
+    }
+
     invariant every panel in panels { list_has_all(list, panel.words) }
     invariant every panel in panels { 1 <= panel.words.size <= max_words }
 
     // Without this step, the proof takes a long search.
     prove list_has_all(list, family.value)
-    panels.append(family_panels(family.key, family.value, max_words))
+    more = family_panels(family.key, family.value, max_words)
+    proof more_shares_keep_together(
+      panels.map(panel => panel.words),
+      more.map(panel => panel.words),
+      max_words,
+    )
+    proof map_join(panels, more, panel => panel.words)
+    panels.append(more)
   }
 
   panels
@@ -81,6 +101,32 @@ spec fn list_has_all(list: [Word], some_words: [Word]) -> Bool {
   every word in some_words { list.has(word) }
 }
 
+spec fn family_of(list: [Word], base: Text) -> [Word] {
+  Set.of(list).keys().filter(word => word.base == base)
+}
+
+// Whether two words have the same first `count` suffixes, or the same ones if they have fewer.
+spec fn end_alike(a: Word, b: Word, count: Int) -> Bool {
+  every depth in 0..count {
+    a.suffixes.get(depth)?.letters == b.suffixes.get(depth)?.letters
+  }
+}
+
+spec fn relatives(family: [Word], word: Word, count: Int) -> [Word] {
+  family.filter(other => end_alike(other, word, count))
+}
+
+// Whether the words that share an ending, of any length, are in one share wherever they fit.
+spec fn keeps_together(shares: [List<Word>], family: [Word], max_words: Int) -> Bool {
+  opaque
+  every word in family {
+    every count: Int {
+      group = relatives(family, word, count)
+      group.size > max_words or any share in shares { list_has_all(share, group) }
+    }
+  }
+}
+
 // Whether the shares hold all of these words and no others, and each fills one panel.
 spec fn divides(shares: [List<Word>], list: [Word], max_words: Int) -> Bool {
   (every word in list {
@@ -96,10 +142,13 @@ fn family_panels(base: Str, family: [Word], max_words: WordLimit) -> List<Panel>
   }
 
   claim every word: Word { times_shown(result, word) == times(family, word) }
+  claim keeps_together(result.map(panel => panel.words), family, max_words)
   claim every panel in result { list_has_all(family, panel.words) }
   claim every panel in result { 1 <= panel.words.size <= max_words }
 
-  shares = split(family.sorted_by(alphabetical), max_words)
+  sorted = family.sorted_by(alphabetical)
+  shares = split(sorted, max_words)
+  proof order_is_ignored(shares, sorted, family, max_words)
   proof paths_differ(shares, family, base)
   List.filled_by(shares.size, index => Panel {
     base,
@@ -118,6 +167,9 @@ fn letters_of(chain: Chain) -> List<Text> { chain.map(affix => affix.letters) }
 
 // How many suffixes, counting from the base, all these words have in common.
 fn shared_depth(family: [Word]) -> Int {
+  claim result >= 0
+  claim every word in family { end_alike(word, family[0], result) }
+
   first = family.first() else return 0
   for depth, affix in first.suffixes {
     if family.any(word => word.suffixes.get(depth)?.letters != affix.letters) { return depth }
@@ -130,6 +182,7 @@ fn shared_depth(family: [Word]) -> Int {
 // and then each that needs panels of its own.
 fn split(family: [Word], max_words: WordLimit) -> List<List<Word>> {
   claim divides(result, family, max_words)
+  claim keeps_together(result, family, max_words)
   claim every word: Word { times_among(result, word) == times(family, word) }
 
   depth = shared_depth(family)
@@ -161,6 +214,15 @@ fn split(family: [Word], max_words: WordLimit) -> List<List<Word>> {
         == endings[..at].sum(done => times(done.value, word))
     }
 
+    invariant every done in endings[..at] {
+      small.has(done.value) or keeps_together(large, done.value, max_words)
+    }
+
+    invariant if family.size <= max_words {
+      large.is_empty()
+        and small.sum(group => group.size) == endings[..at].sum(done => done.value.size)
+    }
+
     invariant every group in small { list_has_all(family, group) and 1 <= group.size <= max_words }
     invariant every share in large { list_has_all(family, share) and 1 <= share.size <= max_words }
 
@@ -174,9 +236,14 @@ fn split(family: [Word], max_words: WordLimit) -> List<List<Word>> {
         singles_hold_the_same(singles, group, word)
       }
 
-      large.append(pack(singles, max_words))
+      packed_singles = pack(singles, max_words)
+      proof one_ending_is_too_large(packed_singles, group, family[0], depth, max_words)
+      proof more_shares_keep_together(large, packed_singles, max_words)
+      large.append(packed_singles)
     } else {
-      large.append(split(group, max_words))
+      parts = split(group, max_words)
+      proof more_shares_keep_together(large, parts, max_words)
+      large.append(parts)
     }
   }
 
@@ -189,6 +256,18 @@ fn split(family: [Word], max_words: WordLimit) -> List<List<Word>> {
     packed.any(share => share.has(word)) or large.any(share => share.has(word))
   }
 
+  proof sum_by_groups(family, other => other.suffixes.get(depth)?.letters, by_ending, _ => 1)
+  prove endings.sum(ending => ending.value.size) == family.size
+  proof more_shares_keep_together(packed, large, max_words)
+  prove every ending in endings { keeps_together(packed + large, ending.value, max_words) } by {
+    whole_group_is_together(packed, ending.value, max_words)
+  }
+
+  prove if 0 < family.size <= max_words {
+    any share in packed + large { list_has_all(share, family) }
+  }
+
+  proof endings_keep_together(packed + large, family, endings, depth, max_words)
   packed + large
 }
 
@@ -204,16 +283,30 @@ fn pack(groups: [List<Word>], max_words: WordLimit) -> List<List<Word>> {
     every word in share { groups.any(group => group.has(word)) }
   }
 
+  claim every group in groups {
+    any share in result { list_has_all(share, group) }
+  }
+
+  claim if groups.sum(group => group.size) <= max_words { result.size <= 1 }
   claim every share in result { 1 <= share.size <= max_words }
   claim every word: Word { times_among(result, word) == times_among(groups, word) }
 
   if groups.is_empty() { return [] }
   total = groups.sum(group => group.size)
   fair_share = total.ceil_div(total.ceil_div(max_words))
+  prove if total <= max_words { fair_share == total }
 
   var shares = List<List<Word>>()
   for at, group in groups {
     invariant every word: Word { times_among(shares, word) == times_among(groups[..at], word) }
+    invariant every done in groups[..at] {
+      any share in shares { list_has_all(share, done) }
+    }
+
+    invariant if total <= max_words {
+      shares.size == min(at, 1)
+        and (at == 0 or shares[0].size == groups[..at].sum(done => done.size))
+    }
 
     if shares.last() is some(last)
         and last.size < fair_share
