@@ -1,4 +1,4 @@
-import ./reader
+import ./reader { Reading }
 import ./samples { Nonsense, Sample, word }
 
 fn drawn(lines: [Str]) -> Drawing { draw(panels.make_panels(lines.map(word), 8)[0]) }
@@ -34,18 +34,28 @@ test "a base that changes by itself has a mark, but no suffix" {
   expect texts(drawing, :note)[1..] == ["base", "word", "exception"]
 }
 
+fn as_read(found: Word) -> Reading {
+  parts = found.prefixes.reversed().map(affix => "{affix.letters}-")
+    + [found.base]
+    + found.suffixes.filter(affix => affix.letters != "").map(affix => "-{affix.letters}")
+  exceptions = (found.prefixes + found.suffixes).count(affix => affix.change.kind == :exception)
+  Reading { spelling: found.spelling, parts: parts.join(" "), exceptions }
+}
+
 // Draws the words, and checks that the paths in the SVG spell each of them once, and nothing else.
 fn expect_to_read_back(list: [Word], max_words: panels.WordLimit) {
   if list.is_empty() { return }
   pictures = reader.pictures(svg.document(panels.make_panels(list, max_words).map(draw)))
   for picture in pictures {
-    expect picture.spellings().sorted() == picture.finished_words.sorted()
-    expect picture.finished_words.size <= max_words
+    expect picture.readings().map(path => path.spelling).sorted()
+      == picture.finished_words().sorted()
+    expect picture.finished_words().size <= max_words
     expect not picture.is_crowded(16)
+    picture.expect_words_beside_their_dots()
   }
 
-  expect pictures.flat_map(picture => picture.spellings()).sorted()
-    == Set.of(list).map(found => found.spelling).sorted()
+  expect pictures.flat_map(picture => picture.readings()).sorted()
+    == Set.of(list).map(as_read).sorted()
 }
 
 type SmallLimit = Int where 1 <= it <= 12
@@ -64,6 +74,13 @@ test "every sample at once can be read back" {
   }))
 
   expect_to_read_back(samples.words_of(all), each(1, 8, 100))
+}
+
+test "each word is beside its own dot where every prefix goes with every suffix" {
+  starts = samples.Start.all.first_items(each(1..=6))
+  endings = samples.Ending.all.first_items(each(1..=9))
+  grid = starts.flat_map(start => endings.map(ending => Sample { start, ending }))
+  expect_to_read_back(samples.words_of(grid), 100)
 }
 
 test "the marks on any exception give the exact spelling" (nonsense: Nonsense) {

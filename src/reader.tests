@@ -15,12 +15,24 @@ data Area {
   caption: Text = "",
 }
 
+// `y` is the baseline.
+data Writing { class: Text, x: Int, y: Int, size: Int, spans: List<Span> }
+
+// One way across a panel. The parts are written as in a word list, as in "un- hope -ful".
+pub data Reading { spelling: Text, parts: Text, exceptions: Int }
+
+pub Reading is Ordered
+
+// The tiles and marks between a triangle and a dot.
+data Route { start: (Int, Int), areas: List<Area>, stop: (Int, Int) }
+
 pub type Picture {
   areas: List<Area> = [],
   lines: List<Line> = [],
   starts: List<(Int, Int)> = [],
   stops: List<(Int, Int)> = [],
-  pub finished_words: List<Text> = [],
+  dividers: List<Int> = [],
+  writings: List<Writing> = [],
 }
 
 fn between(text: Str, open: Str, close: Str) -> Text {
@@ -71,6 +83,8 @@ fn Picture.add(edit self, class: Str, element: Str) {
       to: number(element, "x2"),
       y: number(element, "y1"),
     })
+  } else if class == "divider" {
+    @dividers.push(number(element, "y1"))
   } else if class == "stop" {
     @stops.push((number(element, "cx"), number(element, "cy")))
   } else if class == "start" {
@@ -85,9 +99,9 @@ fn Picture.add_text(edit self, class: Str, element: Str) {
     .list()[1..]
     .map(piece => Span { text: between(piece, ">", "<"), is_bold: piece.contains("\"bold\"") })
 
-  if class == "word" { @finished_words.push(text_of(spans)) }
   x = number(element, "x")
   y = number(element, "y")
+  @writings.push(Writing { class, x, y, size: number(element, "font-size"), spans })
   for edit area in @areas {
     if area.left < x < area.right and area.top < y < area.bottom {
       if class == "note" { area.caption = text_of(spans) } else { area.spans = spans }
@@ -109,27 +123,76 @@ pub fn Picture.is_crowded(self, gap: Int) -> Bool {
   )
 }
 
-// The word that each path spells.
-pub fn Picture.spellings(self) -> List<Text> {
-  var paths = List<List<Area>>()
-  for (x, y) in @starts {
-    for line in @lines {
-      if line.from == x and line.y == y { paths.append(@follow(line, [])) }
-    }
-  }
-
-  paths.map(path => spell(path))
+pub fn Picture.finished_words(self) -> List<Text> {
+  @writings.filter(writing => writing.class == "word").map(writing => text_of(writing.spans))
 }
 
-// Every way to reach a dot from this line, as the tiles and marks that it passes.
-fn Picture.follow(self, line: Line, so_far: [Area]) -> List<List<Area>> {
+pub fn Picture.readings(self) -> List<Reading> {
+  @routes().map(route => Reading {
+    spelling: spell(route.areas),
+    parts: route.areas.filter_map(as_part).join(" "),
+    exceptions: route.areas.count(area => area.class == "exception"),
+  })
+}
+
+fn as_part(area: Area) -> Text? {
+  letters = text_of(area.spans)
+  match area.class {
+    "prefix" => "{letters}-"
+    "base" => letters
+    "suffix" => "-{letters}"
+    else => none
+  }
+}
+
+// The words beside a dot have to be those whose paths end there, in the order of their triangles.
+pub fn Picture.expect_words_beside_their_dots(self) {
+  routes = @routes().sorted_by(route => route.start.1)
+  finished = @writings.filter(writing => writing.class == "word").sorted_by(writing => writing.y)
+  for stop in @stops {
+    beside = finished.filter(writing => @nearest_stop(writing) == stop)
+    expect beside.map(writing => text_of(writing.spans))
+      == routes.filter(route => route.stop == stop).map(route => spell(route.areas))
+
+    // They begin just after the dot, and the dot is level with their middle.
+    expect not beside.is_empty() and beside.all(writing => 20 <= writing.x - stop.0 <= 60)
+    expect (beside[0].middle() + beside[beside.size - 1].middle() - 2 * stop.1).abs() <= 8
+  }
+}
+
+// About the middle of its small letters.
+fn Writing.middle(self) -> Int { @y - @size / 3 }
+
+// The eye doesn't cross a divider.
+fn Picture.nearest_stop(self, writing: Writing) -> (Int, Int) {
+  y = writing.middle()
+  near = @stops.filter(stop => @dividers.all(divider => (divider < y) == (divider < stop.1)))
+  near.min_by(stop => (stop.1 - y).abs()) else panic("{text_of(writing.spans)} has no dot")
+}
+
+fn Picture.routes(self) -> List<Route> {
+  var routes = List<Route>()
+  for start in @starts {
+    [line] = @lines.filter(line => (line.from, line.y) == start) else {
+      panic("a triangle needs one line")
+    }
+
+    routes.append(@follow(start, line, []))
+  }
+
+  routes
+}
+
+// Every way to reach a dot from this line.
+fn Picture.follow(self, start: (Int, Int), line: Line, so_far: [Area]) -> List<Route> {
   crossed = @areas.filter(area => {
     area.top <= line.y <= area.bottom and line.from < area.right and area.left < line.to
   })
 
   expect crossed.size <= 1 and crossed.all(area => area.is_mark())
   path = so_far + crossed
-  if @stops.has((line.to, line.y)) { return [path] }
+  stop = (line.to, line.y)
+  if @stops.has(stop) { return [Route { start, areas: path, stop }] }
 
   [tile] = @areas.filter(area => area.left == line.to and area.top < line.y < area.bottom) else {
     panic("a line leads nowhere")
@@ -137,7 +200,7 @@ fn Picture.follow(self, line: Line, so_far: [Area]) -> List<List<Area>> {
 
   onward = @lines.filter(next => next.from == tile.right and tile.top < next.y < tile.bottom)
   expect not onward.is_empty()
-  onward.flat_map(next => @follow(next, path + [tile]))
+  onward.flat_map(next => @follow(start, next, path + [tile]))
 }
 
 fn spell(path: [Area]) -> Text {
