@@ -182,6 +182,7 @@ pub fn draw(panel: Panel) -> Drawing {
   title = title_of(panel)
   var width =
     2 * margin + max(svg.text_width(title, :title), svg.text_width(note(instruction), :note))
+  width = max(width, words_x + svg.text_width(note("word"), :note) + margin)
   for word in panel.words {
     width = max(width, words_x + svg.text_width(finished(word), :word) + margin)
   }

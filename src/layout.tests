@@ -1,3 +1,5 @@
+import ./dejavu
+import ./entries { Entry }
 import ./reader { Reading }
 import ./samples { Nonsense, Sample, word }
 
@@ -52,6 +54,7 @@ fn expect_to_read_back(list: [Word], max_words: panels.WordLimit) {
     expect picture.finished_words().size <= max_words
     expect not picture.is_crowded(16)
     picture.expect_words_beside_their_dots()
+    picture.expect_everything_to_fit()
   }
 
   expect pictures.flat_map(picture => picture.readings()).sorted()
@@ -89,4 +92,50 @@ test "the marks on any exception give the exact spelling" (nonsense: Nonsense) {
 
 test "a mark between two equal parts says which one changes" {
   expect_to_read_back([word(each("xre = re- re", "rex = re- re", "re = re- re"))], 8)
+}
+
+test "the heading over a very short word stays out of the margin" {
+  expect_to_read_back([word("p = p -p")], 8)
+}
+
+// Long runs of one letter are the worst case for an estimate of their width.
+test "a word of any one letter stays inside its tiles, its marks and its panel" {
+  letter = each(dejavu.characters.cut(' ').0.replace("-", "").char_list())
+  run = "{letter}".repeat(each(1, 40))
+  lines: List<Text> = [
+    run,
+    "{run}{run}{run} = {run}- {run} -{run}",
+    "{run}{run}x = {run} -x",
+    "x = {run}",
+  ]
+  expect_to_read_back(lines.map(line => word(line)), each(1, 8))
+}
+
+// The letters are narrow, middling and wide.
+type Glyph = i | e | m | capital_w
+type Length = Int where 1 <= it <= 16
+
+data Stretch { glyph: Glyph, length: Length }
+
+fn Stretch.text(self) -> Text {
+  (if @glyph == :capital_w { "W" } else { @glyph.name }).repeat(@length)
+}
+
+type Stretches = List<Stretch> where it.size <= 2
+
+// `stray` letters are put in the spelling just after the base.
+data Uneven { prefixes: Stretches, stray: Stretch?, suffixes: Stretches }
+
+type UnevenFamily = List<Uneven> where it.size <= 6
+
+test "words of very different widths fit in one panel" (stem: Stretch, family: UnevenFamily) {
+  list = family.map(uneven => {
+    base = stem.text()
+    prefixes = uneven.prefixes.map(part => part.text())
+    suffixes = uneven.suffixes.map(part => part.text())
+    spelling = prefixes.join("") + base + (uneven.stray?.text() else "") + suffixes.join("")
+    Word(Entry { spelling, prefixes, base, suffixes })
+  })
+
+  expect_to_read_back(list, 8)
 }

@@ -1,5 +1,6 @@
 // Reads a finished SVG as a student would: from each triangle, along the lines and through the
 // tiles to a dot, applying the marks on the way. It uses none of the program's code.
+import ./dejavu
 
 data Span { text: Text, is_bold: Bool }
 data Line { from: Int, to: Int, y: Int }
@@ -15,8 +16,8 @@ data Area {
   caption: Text = "",
 }
 
-// `y` is the baseline.
-data Writing { class: Text, x: Int, y: Int, size: Int, spans: List<Span> }
+// `y` is the baseline. The bounds are where the letters come in DejaVu Sans.
+data Writing { class: Text, x: Int, y: Int, size: Int, spans: List<Span>, bounds: Area }
 
 // One way across a panel. The parts are written as in a word list, as in "un- hope -ful".
 pub data Reading { spelling: Text, parts: Text, exceptions: Int }
@@ -27,6 +28,7 @@ pub Reading is Ordered
 data Route { start: (Int, Int), areas: List<Area>, stop: (Int, Int) }
 
 pub type Picture {
+  frame: Area,
   areas: List<Area> = [],
   lines: List<Line> = [],
   starts: List<(Int, Int)> = [],
@@ -48,41 +50,55 @@ fn text_of(spans: [Span]) -> Text { spans.map(span => span.text).join("") }
 
 fn bold_of(spans: [Span]) -> Text { text_of(spans.filter(span => span.is_bold)) }
 
-// One picture for each panel in the file.
+fn rectangle(class: Str, element: Str) -> Area {
+  left = number(element, "x")
+  top = number(element, "y")
+  Area {
+    class,
+    left,
+    top,
+    right: left + number(element, "width"),
+    bottom: top + number(element, "height"),
+  }
+}
+
+// One picture for each panel in the file. They have to be on the sheet, and clear of each other.
 pub fn pictures(svg: Str) -> List<Picture> {
-  var found = List<Picture>()
-  for element in svg.lines() {
+  elements = svg.lines()
+  sheet_width = number(elements[0], "width")
+  sheet_height = number(elements[0], "height")
+  expect between(elements[0], "viewBox=\"", "\"") == "0 0 {sheet_width} {sheet_height}"
+
+  var found = List<Picture>(), filled_height = 0
+  for at, element in elements {
     class = between(element, "class=\"", "\"")
     if class == "panel" {
-      found.push(Picture {})
+      offset = between(element, "translate(0 ", ")").to_int() else panic("a panel has no place")
+      frame = rectangle(class, elements[at + 2])
+      expect filled_height <= offset + frame.top and 0 <= frame.left and frame.right <= sheet_width
+      filled_height = offset + frame.bottom
+      found.push(Picture { frame })
     } else if class != "" {
       found[found.size - 1].add(class, element)
     }
   }
 
+  expect filled_height <= sheet_height
   found
 }
 
 fn Picture.add(edit self, class: Str, element: Str) {
   if element.starts_with("<rect") {
-    left = number(element, "x")
-    top = number(element, "y")
-    @areas.push(Area {
-      class,
-      left,
-      top,
-      right: left + number(element, "width"),
-      bottom: top + number(element, "height"),
-    })
+    @areas.push(rectangle(class, element))
   } else if element.starts_with("<text") {
     @add_text(class, element)
   } else if class == "link" {
     expect number(element, "y1") == number(element, "y2")
-    @lines.push(Line {
-      from: number(element, "x1"),
-      to: number(element, "x2"),
-      y: number(element, "y1"),
-    })
+    line = Line { from: number(element, "x1"), to: number(element, "x2"), y: number(element, "y1") }
+
+    // It would strike through a mark that was drawn before it.
+    expect not @areas.any(area => line.crosses(area))
+    @lines.push(line)
   } else if class == "divider" {
     @dividers.push(number(element, "y1"))
   } else if class == "stop" {
@@ -95,13 +111,27 @@ fn Picture.add(edit self, class: Str, element: Str) {
 }
 
 fn Picture.add_text(edit self, class: Str, element: Str) {
-  spans = element.split_text("<tspan")
-    .list()[1..]
-    .map(piece => Span { text: between(piece, ">", "<"), is_bold: piece.contains("\"bold\"") })
+  spans = element.split_text("<tspan").list()[1..].map(piece => Span {
+    text: between(piece, ">", "<").replace("&#39;", "'"),
+    is_bold: piece.contains("\"bold\""),
+  })
 
   x = number(element, "x")
   y = number(element, "y")
-  @writings.push(Writing { class, x, y, size: number(element, "font-size"), spans })
+  size = number(element, "font-size")
+  thousandths = spans.sum(span => span.text.char_list().sum(c => dejavu.width(c, span.is_bold)))
+  spacing = text_of(spans).char_count() * number(element, "letter-spacing")
+  width = (thousandths * size).ceil_div(1000) + spacing
+  left = match between(element, "text-anchor=\"", "\"") {
+    "start" => x
+    "middle" => x - width / 2
+    else => panic("a text has an unknown anchor")
+  }
+
+  top = y - (dejavu.ascent * size).ceil_div(1000)
+  bottom = y + (dejavu.descent * size).ceil_div(1000)
+  bounds = Area { class, left, top, right: left + width, bottom }
+  @writings.push(Writing { class, x, y, size, spans, bounds })
   for edit area in @areas {
     if area.left < x < area.right and area.top < y < area.bottom {
       if class == "note" { area.caption = text_of(spans) } else { area.spans = spans }
@@ -111,16 +141,56 @@ fn Picture.add_text(edit self, class: Str, element: Str) {
 
 fn Area.is_mark(self) -> Bool { @class is "change" | "exception" }
 
+fn Line.crosses(self, area: Area) -> Bool {
+  area.top <= @y <= area.bottom and @from < area.right and area.left < @to
+}
+
+fn Area.is_near(self, other: Area, gap: Int) -> Bool {
+  @left < other.right + gap
+    and other.left < @right + gap
+    and @top < other.bottom + gap
+    and other.top < @bottom + gap
+}
+
+fn Area.holds(self, inner: Area, side_margin: Int, top_margin: Int) -> Bool {
+  @left + side_margin <= inner.left
+    and inner.right + side_margin <= @right
+    and @top + top_margin <= inner.top
+    and inner.bottom + top_margin <= @bottom
+}
+
 // Whether any two tiles or marks are closer than `gap`.
 pub fn Picture.is_crowded(self, gap: Int) -> Bool {
-  @areas.any(
-    a => @areas.count(b => {
-      a.left < b.right + gap
-        and b.left < a.right + gap
-        and a.top < b.bottom + gap
-        and b.top < a.bottom + gap
-    }) > 1
-  )
+  @areas.any(area => @areas.count(other => area.is_near(other, gap)) > 1)
+}
+
+// Each text has to be inside its own tile or mark, or else clear of them all, and of the lines. No
+// two may touch, and nothing may come near the panel's edge.
+pub fn Picture.expect_everything_to_fit(self) {
+  dots = (@starts + @stops).map(((x, y)) => Area {
+    class: "dot",
+    left: x - 11,
+    top: y - 11,
+    right: x + 11,
+    bottom: y + 11,
+  })
+
+  for area in @areas + dots + @writings.map(writing => writing.bounds) {
+    expect @frame.holds(area, 24, 24)
+  }
+
+  for writing in @writings {
+    bounds = writing.bounds
+    expect @writings.count(other => other.bounds.is_near(bounds, 0)) == 1
+    touched = (@areas + dots).filter(area => area.is_near(bounds, 0))
+    is_caption = writing.class == "note" and text_of(writing.spans) == "exception"
+    if is_caption or writing.class is "part" | "mark" {
+      expect touched.size == 1 and touched[0].holds(bounds, 12, 6)
+    } else {
+      expect touched.is_empty() and not @lines.any(line => line.crosses(bounds))
+      expect not @dividers.any(y => bounds.top <= y <= bounds.bottom)
+    }
+  }
 }
 
 pub fn Picture.finished_words(self) -> List<Text> {
@@ -185,10 +255,7 @@ fn Picture.routes(self) -> List<Route> {
 
 // Every way to reach a dot from this line.
 fn Picture.follow(self, start: (Int, Int), line: Line, so_far: [Area]) -> List<Route> {
-  crossed = @areas.filter(area => {
-    area.top <= line.y <= area.bottom and line.from < area.right and area.left < line.to
-  })
-
+  crossed = @areas.filter(area => line.crosses(area))
   expect crossed.size <= 1 and crossed.all(area => area.is_mark())
   path = so_far + crossed
   stop = (line.to, line.y)
