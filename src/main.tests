@@ -1,5 +1,7 @@
 // These tests run the real main on a simulated machine.
 import server/scenarios { CommandResult, run_command }
+import ./reader
+import ./samples { Sample }
 
 const word_list = "# Week 1\nhope\nunhopeful = un- hope -ful\n"
 
@@ -86,5 +88,70 @@ test "a folder that can't be made is reported, and the list isn't harmed" with s
     outcome = run_command("words.txt --out words.txt")
     expect outcome.exit_code == 3 and outcome.stderr.contains("the output is incomplete")
     expect scenarios.read_file("words.txt") == word_list
+  })
+}
+
+// Each path in these files, as a line of a word list, and whether it passes an exception.
+fn paths_in(files: [Text]) -> List<(Text, Bool)> {
+  files
+    .flat_map(file => reader.pictures(file))
+    .flat_map(picture => picture.readings())
+    .map(path => ("{path.spelling} = {path.parts}", path.exceptions > 0))
+    .sorted()
+}
+
+type Samples = List<Sample> where 1 <= it.size <= 24
+type SmallLimit = Int where 1 <= it <= 9
+
+test "the printed sheet and the saved files both read back as the list that was typed" (
+  chosen: Samples,
+  max_words: SmallLimit,
+) with scenarios {
+  input = chosen.map(sample => sample.line() + "\n").join("")
+  expected = Set.of(chosen)
+    .map(sample => (sample.line().words().list().join(" "), sample.ending.is_exception))
+    .sorted()
+  warnings = chosen
+    .filter(sample => sample.ending.is_exception)
+    .map(
+      sample => "word-panels: '{sample.spelling()}' fits no known pattern, so it's marked as an exception\n"
+    )
+    .join("")
+
+  with_tool(() => {
+    printed = run_command("--max-words {max_words}", input: input)
+    expect printed.exit_code == 0 and printed.stderr == warnings
+    expect paths_in([printed.stdout]) == expected
+
+    saved = run_command("--max-words {max_words} --out panels", input: input)
+    expect saved.exit_code == 0 and saved.stderr == warnings
+    files = saved.stdout.lines()
+      .map(name => scenarios.read_file("panels/{name}") else panic("{name} is missing"))
+    expect paths_in(files) == expected
+  })
+}
+
+test "a family is split above eight words, unless the user says otherwise" with scenarios {
+  with_tool(() => {
+    lines = List.filled_by(9, i => "do{i} = do -{i}\n")
+    expect run_command("", input: lines[..8].join("")).stdout.count("<desc>") == 1
+    expect run_command("", input: lines.join("")).stdout.count("<desc>") == 2
+  })
+}
+
+test "each kind of mistake says how to mend the line" with scenarios {
+  with_tool(() => {
+    lines: List<Str> = [
+      "un- do", "ice cream = ice", "undo = un-do", "undo = un-", "undo = un do", "redo = do re-",
+    ]
+    example = "as in: unhopeful = un- hope -ful"
+    expect run_command("", input: lines.join("\n")) == failure(1, [
+      "line 1: put = between the word and its parts, {example}",
+      "line 2: put one word before the =, {example}",
+      "line 3: 'un-do' isn't one part. Put spaces between the parts, {example}",
+      "line 4: one part has to be the base, with no hyphen, {example}",
+      "line 5: 'un' and 'do' can't both be the base. Give one a hyphen, {example}",
+      "line 6: the prefix 're-' has to come before the base",
+    ])
   })
 }

@@ -18,21 +18,21 @@ pub table Start | letters: Str | parts: Str {
 }
 
 // Each has the spelling of its base too, since a suffix may change that.
-pub table Ending | letters: Str | parts: Str {
-  pose           | "pose"       | "pose"
-  poses          | "poses"      | "pose -s"
-  posed          | "posed"      | "pose -ed"
-  posing         | "posing"     | "pose -ing"
-  poseing        | "poseing"    | "pose -ing"
-  position       | "position"   | "pose -ite -ion"
-  positions      | "positions"  | "pose -ite -ion -s"
-  positively     | "positively" | "pose -ite -ive -ly"
-  ponent         | "ponent"     | "pose -ent"
-  pat            | "pat"        | "pat"
-  patted         | "patted"     | "pat -ed"
-  pattily        | "pattily"    | "pat -y -ly"
-  put            | "put"        | "pat"
-  pent           | "pent"       | "pat -ed"
+pub table Ending | letters: Str | parts: Str           | is_exception: Bool {
+  pose           | "pose"       | "pose"               | false
+  poses          | "poses"      | "pose -s"            | false
+  posed          | "posed"      | "pose -ed"           | false
+  posing         | "posing"     | "pose -ing"          | false
+  poseing        | "poseing"    | "pose -ing"          | false
+  position       | "position"   | "pose -ite -ion"     | false
+  positions      | "positions"  | "pose -ite -ion -s"  | false
+  positively     | "positively" | "pose -ite -ive -ly" | false
+  ponent         | "ponent"     | "pose -ent"          | true
+  pat            | "pat"        | "pat"                | false
+  patted         | "patted"     | "pat -ed"            | false
+  pattily        | "pattily"    | "pat -y -ly"         | false
+  put            | "put"        | "pat"                | true
+  pent           | "pent"       | "pat -ed"            | true
 }
 
 pub data Sample { start: Start, ending: Ending }
