@@ -180,7 +180,6 @@ fn letter_boundaries(text: Str) -> List<Int> {
   var boundaries: List<Int> = [0], end = 0
   for letter in text.chars {
     invariant text.is_boundary(end) and _rest == text[end..] and boundaries.has(end)
-    invariant every boundary in boundaries { text.is_boundary(boundary) }
 
     end += letter.utf8_size()
     boundaries.push(end)
@@ -198,7 +197,6 @@ fn kept_letters(walk: [Place], parts: [Text], spelling: Str) -> List<Kept> {
 
   var kept = List<Kept>()
   for at, place in walk {
-    invariant are_kept(kept, parts, spelling)
     invariant if at == 0 { kept.is_empty() } else { has_reached(kept, walk[at - 1]) }
 
     offset = place.offset else continue

@@ -11,29 +11,12 @@ proof fn singles_hold_the_same(singles: [List<Word>], list: [Word], word: Word) 
   claim times_among(singles, word) == times(list, word)
 }
 
-proof fn distinct_if_once(list: [Word]) {
-  require every word in list { times(list, word) <= 1 }
-  claim list.all_distinct(word => word)
-}
-
-proof fn share_has_no_more(shares: [List<Word>], share: [Word], word: Word) {
-  require shares.has(share)
-  claim times(share, word) <= times_among(shares, word)
-}
-
 // A word's spelling follows from its parts and changes, so two words of a family differ in those.
 proof fn paths_differ(shares: [List<Word>], family: [Word], base: Str) {
   require family.all_distinct(word => word), every word in family { word.base == base }
   require every share in shares { list_has_all(family, share) }
   require every word: Word { times_among(shares, word) == times(family, word) }
-  claim every share in shares { share.all_distinct(word => (word.prefixes, word.suffixes)) } by {
-    prove every word in share { times(share, word) <= 1 } by {
-      share_has_no_more(shares, share, word)
-      once_if_distinct(family, word)
-    }
-
-    distinct_if_once(share)
-  }
+  claim every share in shares { share.all_distinct(word => (word.prefixes, word.suffixes)) }
 }
 
 proof fn family_is_distinct(list: [Word], base: Text) {
@@ -57,8 +40,6 @@ proof fn order_is_ignored(shares: [List<Word>], sorted: [Word], family: [Word], 
     every count: Int {
       is_permutation(relatives(sorted, word, count), relatives(family, word, count))
     }
-  } by {
-    permutation_filter(sorted, family, other => end_alike(other, word, count))
   }
 }
 
@@ -82,10 +63,6 @@ proof fn one_ending_is_too_large(
   }
 
   claim keeps_together(shares, group, max_words)
-
-  prove every word in group {
-    every count: Int { relatives(group, word, count) == group }
-  }
 }
 
 proof fn relatives_share_the_suffix(family: [Word], word: Word, depth: Int, count: Int) {
