@@ -58,10 +58,8 @@ fn cheapest_walk(parts: [Text], joins: [Join], spelling: Str) -> List<Place> {
   // The queue always holds a place that can reach the goal, and is further on than any seen so far.
   spec var furthest = -1
   while not came_from.has(goal) {
-    invariant every step in queue.items() { is_step(step.from, step.to, parts, spelling) }
-    invariant every to, from in came_from { is_step(from, to, parts, spelling) }
-    invariant every step in queue.items() { step.from is not some(from) or came_from.has(from) }
-    invariant every _, from in came_from { from is not some(place) or came_from.has(place) }
+    invariant are_steps(queue.items(), came_from, parts, spelling)
+    invariant leads_back(came_from, parts, spelling)
     invariant every seen, _ in came_from { progress(seen, parts, spelling) <= furthest }
     invariant furthest >= -1
     invariant came_from.has(goal)
@@ -73,11 +71,7 @@ fn cheapest_walk(parts: [Text], joins: [Join], spelling: Str) -> List<Place> {
     spec furthest = max(furthest, progress(step.to, parts, spelling))
     onward = moves(step.to, parts, regular_edits, spelling)
     for at, (cost, to) in onward {
-      invariant every queued in queue.items() { is_step(queued.from, queued.to, parts, spelling) }
-      invariant every queued in queue.items() {
-        queued.from is not some(from) or came_from.has(from)
-      }
-
+      invariant are_steps(queue.items(), came_from, parts, spelling)
       invariant came_from.has(goal)
         or (any queued in queue.items() { progress(queued.to, parts, spelling) > furthest })
         or (any move in onward[at..] { progress(move.1, parts, spelling) > furthest })
@@ -133,12 +127,11 @@ fn moves(
 
     cuts = letter_boundaries(parts[part + 1])
     for at, cut in cuts {
-      invariant if spelled < spelling.size {
-        found.size > 0 and found[0].1.offset is none and found[0].1.spelled > spelled
-      }
-
-      invariant every done in cuts[..at] {
-        any move in found { move.1 == Place { part: part + 1, offset: done, spelled } }
+      // One of the moves gets further: a letter if any is left, or else the cut of a whole part.
+      invariant if spelled < spelling.size or cuts[..at].has(parts[part + 1].size) {
+        any move in found {
+          progress(move.1, parts, spelling) > progress(from, parts, spelling)
+        }
       }
 
       invariant every move in found { is_move(from, move.1, parts, spelling) }
@@ -188,7 +181,7 @@ fn letter_boundaries(text: Str) -> List<Int> {
   boundaries
 }
 
-// A walk enters every part once, in order.
+// A walk enters every part once, in order. `parts` and `spelling` are only for the claims.
 fn kept_letters(walk: [Place], parts: [Text], spelling: Str) -> List<Kept> {
   proved require is_walk(walk, parts, spelling)
   claim result.size == parts.size and are_kept(result, parts, spelling)

@@ -36,21 +36,9 @@ pub fn make_panels(list: [Word], max_words: WordLimit) -> List<Panel> {
     keeps_together(result.map(panel => panel.words), family_of(list, word.base), max_words)
   }
 
-  distinct = Set.of(list).keys()
-  by_base = distinct.group_by(word => word.base)
+  by_base = Set.of(list).keys().group_by(word => word.base)
   families = by_base.entry_list()
-  prove every family in families { family.value.all_distinct(word => word) } by {
-    family_is_distinct(distinct, family.key)
-  }
-
-  prove every word in list { families.sum(family => times(family.value, word)) == 1 } by {
-    sum_by_groups(distinct, other => other.base, by_base, other => Int(other == word))
-    once_if_distinct(distinct, word)
-  }
-
-  prove every word in list {
-    any family in families { family.value == family_of(list, word.base) }
-  }
+  proof families_hold_each_word_once(list, by_base)
 
   var panels = List<Panel>()
   for at, family in families {
@@ -74,12 +62,7 @@ pub fn make_panels(list: [Word], max_words: WordLimit) -> List<Panel> {
     // Without this step, the proof takes a long search.
     prove list_has_all(list, family.value)
     more = family_panels(family.key, family.value, max_words)
-    proof more_shares_keep_together(
-      panels.map(panel => panel.words),
-      more.map(panel => panel.words),
-      max_words,
-    )
-    proof map_join(panels, more, panel => panel.words)
+    proof more_panels_keep_together(panels, more, max_words)
     panels.append(more)
   }
 
@@ -188,17 +171,7 @@ fn split(family: [Word], max_words: WordLimit) -> List<List<Word>> {
   depth = shared_depth(family)
   by_ending = family.group_by(word => word.suffixes.get(depth)?.letters)
   endings = by_ending.entry_list()
-  prove every word: Word {
-    endings.sum(ending => times(ending.value, word)) == times(family, word)
-  } by {
-    sum_by_groups(
-      family,
-      other => other.suffixes.get(depth)?.letters,
-      by_ending,
-      other => Int(other == word),
-    )
-  }
-
+  proof endings_hold_the_same(family, by_ending, depth)
   prove every word in family { endings.any(ending => ending.value.has(word)) }
 
   var small = List<List<Word>>(), large = List<List<Word>>()
@@ -232,10 +205,7 @@ fn split(family: [Word], max_words: WordLimit) -> List<List<Word>> {
     } else if ending.key is none {
       // These differ only in their prefixes.
       singles: List<List<Word>> = group.map(word => [word])
-      prove every word: Word { times_among(singles, word) == times(group, word) } by {
-        singles_hold_the_same(singles, group, word)
-      }
-
+      proof singles_hold_the_same(singles, group)
       packed_singles = pack(singles, max_words)
       proof one_ending_is_too_large(packed_singles, group, family[0], depth, max_words)
       proof more_shares_keep_together(large, packed_singles, max_words)
@@ -256,18 +226,7 @@ fn split(family: [Word], max_words: WordLimit) -> List<List<Word>> {
     packed.any(share => share.has(word)) or large.any(share => share.has(word))
   }
 
-  proof sum_by_groups(family, other => other.suffixes.get(depth)?.letters, by_ending, _ => 1)
-  prove endings.sum(ending => ending.value.size) == family.size
-  proof more_shares_keep_together(packed, large, max_words)
-  prove every ending in endings { keeps_together(packed + large, ending.value, max_words) } by {
-    whole_group_is_together(packed, ending.value, max_words)
-  }
-
-  prove if 0 < family.size <= max_words {
-    any share in packed + large { list_has_all(share, family) }
-  }
-
-  proof endings_keep_together(packed + large, family, endings, depth, max_words)
+  proof endings_keep_together(packed, small, large, family, endings, depth, max_words)
   packed + large
 }
 

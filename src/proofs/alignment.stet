@@ -43,6 +43,24 @@ spec fn is_step(from: Place?, to: Place, parts: [Text], spelling: Str) -> Bool {
   if from is some(place) { is_move(place, to, parts, spelling) } else { is_start(to) }
 }
 
+spec fn are_steps(
+  steps: [Step],
+  came_from: Map<Place, Place?>,
+  parts: [Text],
+  spelling: Str,
+) -> Bool {
+  every step in steps {
+    is_step(step.from, step.to, parts, spelling)
+      and (step.from is not some(from) or came_from.has(from))
+  }
+}
+
+spec fn leads_back(came_from: Map<Place, Place?>, parts: [Text], spelling: Str) -> Bool {
+  every to, from in came_from {
+    is_step(from, to, parts, spelling) and (from is not some(place) or came_from.has(place))
+  }
+}
+
 spec fn is_walk(walk: [Place], parts: [Text], spelling: Str) -> Bool {
   walk.size > 0
     and is_start(walk[0])

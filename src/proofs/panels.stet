@@ -6,9 +6,9 @@ proof fn once_if_distinct(list: [Word], word: Word) {
   claim times(list, word) == Int(list.has(word))
 }
 
-proof fn singles_hold_the_same(singles: [List<Word>], list: [Word], word: Word) {
+proof fn singles_hold_the_same(singles: [List<Word>], list: [Word]) {
   require singles.size == list.size, every at, single in singles { single == [list[at]] }
-  claim times_among(singles, word) == times(list, word)
+  claim every word: Word { times_among(singles, word) == times(list, word) }
 }
 
 // A word's spelling follows from its parts and changes, so two words of a family differ in those.
@@ -24,12 +24,69 @@ proof fn family_is_distinct(list: [Word], base: Text) {
   claim list.filter(word => word.base == base).all_distinct(word => word)
 }
 
+proof fn families_hold_each_word_once(list: [Word], by_base: Map<Text, List<Word>>) {
+  require every word in Set.of(list).keys() { by_base.has(word.base) }
+  require every base, family in by_base { identical(family, family_of(list, base)) }
+  claim every family in by_base.entry_list() { family.value.all_distinct(word => word) } by {
+    family_is_distinct(Set.of(list).keys(), family.key)
+  }
+
+  claim every word in list {
+    by_base.entry_list().sum(family => times(family.value, word)) == 1
+  } by {
+    sum_by_groups(Set.of(list).keys(), other => other.base, by_base, other => Int(other == word))
+    once_if_distinct(Set.of(list).keys(), word)
+  }
+
+  claim every word in list {
+    any family in by_base.entry_list() { family.value == family_of(list, word.base) }
+  }
+}
+
+proof fn endings_hold_the_same(family: [Word], by_ending: Map<Text?, List<Word>>, depth: Int) {
+  require every word in family { by_ending.has(word.suffixes.get(depth)?.letters) }
+  require every key, group in by_ending {
+    identical(group, family.filter(word => word.suffixes.get(depth)?.letters == key))
+  }
+
+  claim every word: Word {
+    by_ending.entry_list().sum(ending => times(ending.value, word)) == times(family, word)
+  } by {
+    sum_by_groups(
+      family,
+      other => other.suffixes.get(depth)?.letters,
+      by_ending,
+      other => Int(other == word),
+    )
+  }
+
+  claim by_ending.entry_list().sum(ending => ending.value.size) == family.size by {
+    sum_by_groups(family, other => other.suffixes.get(depth)?.letters, by_ending, _ => 1)
+  }
+}
+
 proof fn more_shares_keep_together(first: [List<Word>], second: [List<Word>], max_words: Int) {
   claim every family: [Word] {
     if keeps_together(first, family, max_words) or keeps_together(second, family, max_words) {
       keeps_together(first + second, family, max_words)
     }
   }
+}
+
+proof fn more_panels_keep_together(first: [Panel], second: [Panel], max_words: Int) {
+  claim every family: [Word] {
+    if keeps_together(first.map(panel => panel.words), family, max_words)
+        or keeps_together(second.map(panel => panel.words), family, max_words) {
+      keeps_together((first + second).map(panel => panel.words), family, max_words)
+    }
+  }
+
+  more_shares_keep_together(
+    first.map(panel => panel.words),
+    second.map(panel => panel.words),
+    max_words,
+  )
+  map_join(first, second, panel => panel.words)
 }
 
 proof fn order_is_ignored(shares: [List<Word>], sorted: [Word], family: [Word], max_words: Int) {
@@ -75,7 +132,7 @@ proof fn relatives_share_the_suffix(family: [Word], word: Word, depth: Int, coun
 }
 
 // A short ending belongs to the whole family, and a longer one to the words of just one group.
-proof fn endings_keep_together(
+proof fn groups_keep_together(
   shares: [List<Word>],
   family: [Word],
   endings: [MapEntry<Text?, List<Word>>],
@@ -115,4 +172,42 @@ proof fn endings_keep_together(
   } by {
     relatives_share_the_suffix(family, word, depth, count)
   }
+}
+
+// The `small` endings went whole into `packed`, and each of the others was split within `large`.
+proof fn endings_keep_together(
+  packed: [List<Word>],
+  small: [List<Word>],
+  large: [List<Word>],
+  family: [Word],
+  endings: [MapEntry<Text?, List<Word>>],
+  depth: Int,
+  max_words: Int,
+) {
+  require depth >= 0, every word in family { end_alike(word, family[0], depth) }
+  require every word in family {
+    any ending in endings { ending.value.has(word) }
+  }
+
+  require every ending in endings {
+    ending.value == family.filter(word => word.suffixes.get(depth)?.letters == ending.key)
+      and (small.has(ending.value) or keeps_together(large, ending.value, max_words))
+  }
+
+  require every group in small {
+    any share in packed { list_has_all(share, group) }
+  }
+
+  require if family.size <= max_words {
+    packed.size <= 1 and every word in family { packed.any(share => share.has(word)) }
+  }
+
+  claim keeps_together(packed + large, family, max_words)
+
+  more_shares_keep_together(packed, large, max_words)
+  prove every ending in endings { keeps_together(packed + large, ending.value, max_words) } by {
+    whole_group_is_together(packed, ending.value, max_words)
+  }
+
+  groups_keep_together(packed + large, family, endings, depth, max_words)
 }
