@@ -134,8 +134,6 @@ fn moves(
         }
       }
 
-      invariant every move in found { is_move(from, move.1, parts, spelling) }
-
       found.push((cut_after_cost * cut, Place { part: part + 1, offset: cut, spelled }))
     }
 
@@ -151,11 +149,8 @@ fn moves(
   // The last part has no join after it.
   edits = regular_edits.get(part) else return found
   for letters in edits {
-    invariant every move in found { is_move(from, move.1, parts, spelling) }
-
     if rest == letters.cut_before and unspelled.starts_with(letters.added) {
       proof utf8_match(spelling, letters.added, spelled)
-      prove spelling.is_boundary(spelled + letters.added.size)
       cost = if letters == Edit {} { 0 } else { regular_cost }
       found.push((cost, Place { part: part + 1, offset: 0, spelled: spelled + letters.added.size }))
     }

@@ -56,9 +56,6 @@ pub fn make_panels(list: [Word], max_words: WordLimit) -> List<Panel> {
       keeps_together(panels.map(panel => panel.words), done.value, max_words)
     }
 
-    invariant every panel in panels { list_has_all(list, panel.words) }
-    invariant every panel in panels { 1 <= panel.words.size <= max_words }
-
     // Without this step, the proof takes a long search.
     prove list_has_all(list, family.value)
     more = family_panels(family.key, family.value, max_words)

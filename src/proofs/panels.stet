@@ -86,7 +86,6 @@ proof fn more_panels_keep_together(first: [Panel], second: [Panel], max_words: I
     second.map(panel => panel.words),
     max_words,
   )
-  map_join(first, second, panel => panel.words)
 }
 
 proof fn order_is_ignored(shares: [List<Word>], sorted: [Word], family: [Word], max_words: Int) {
@@ -204,7 +203,6 @@ proof fn endings_keep_together(
 
   claim keeps_together(packed + large, family, max_words)
 
-  more_shares_keep_together(packed, large, max_words)
   prove every ending in endings { keeps_together(packed + large, ending.value, max_words) } by {
     whole_group_is_together(packed, ending.value, max_words)
   }
