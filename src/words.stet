@@ -51,7 +51,11 @@ pub fn Word.new(entry: Entry) -> Word {
   claim result.spelling == entry.spelling and result.base == entry.base
   claim result.prefixes.map(affix => affix.letters) == entry.prefixes.reversed()
   claim result.suffixes.map(affix => affix.letters)
-    == if entry.parts().size == 1 and entry.spelling != entry.base { [""] } else { entry.suffixes }
+    == if entry.prefixes.is_empty() and entry.suffixes.is_empty() and entry.spelling != entry.base {
+      [""]
+    } else {
+      entry.suffixes
+    }
 
   // A base that changes with no affix, as in "mice = mouse", gets a suffix with no letters, so that
   // there's a join to mark.
