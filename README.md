@@ -30,7 +30,7 @@ the base has none. Write each part in full, as it is before any change.
 |-|-|-|
 | drop e | before a vowel or y | hoping, shiny |
 | drop le, drop y | before -ly; after a consonant and before i | gently, biologist |
-| double p, and so on | a consonant after one vowel (or l after two), before a vowel or y | hopping, fuelled |
+| double p, and so on | a consonant other than h, j, q, w or x, after one vowel (or l after two), before a vowel or y | hopping, fuelled |
 | y → i, y → ie | after a consonant, and not before i | happiness, tries |
 | ie → y, le → il | before i; in -ble before -ity | dying, ability |
 | f or fe → v or ve | before -s or -es | leaves, knives |
@@ -42,16 +42,37 @@ Any other change gets a dashed mark that says "exception", such as mit → miss.
 those words as it runs, since a typing mistake looks the same.
 
 ## How far it's checked
-- **Proved:** once the list is read and its changes are worked out, every word has a path in a
-  panel for its base, every path in a panel is a listed word, and no panel has too many words.
-  That's about how the parts are arranged. Drawing them is only tested.
-- **Proved:** a change is classed as an exception exactly when no known pattern at its join gives
-  it. The patterns themselves are only tested.
-- **Checked for each word, on every run:** applying its changes to its parts gives its exact
-  spelling. If that ever failed, the command would stop before it wrote anything.
-- **Only tested:** reading the list; finding a regular change where there is one; that a word
-  appears just once; that shared endings stay together; saving; and the picture. For that, a
-  separate reader follows every line of the SVG, applies the marks as they're worded, and compares
-  what it spells with the list.
-- **Not checked:** whether a word is spelled correctly, or its parts are the true ones. Text widths
-  are generous estimates for Verdana or DejaVu Sans, and were judged by eye.
+The proofs begin once a line has been read as a word and its parts. They end at the arrangement of
+each panel, before it's drawn. They don't say how long a run takes, or that it has enough memory.
+
+**Proved**
+- Each word is in exactly one panel, which is for its base, and has exactly one path there. Every
+  path in a panel is a listed word.
+- A word keeps the spelling and the parts that were entered. Applying its changes to those parts
+  gives its exact spelling, and so do the letters of the finished word.
+- The search for a word's changes never gives up, and never splits a character.
+- Each change is judged at its own join, on its side of the base and between the two parts that meet
+  there. It's an exception exactly when no known pattern gives it there, and otherwise it's plain or
+  has that pattern's kind. The patterns themselves are only tested.
+- No panel is empty or has too many words. A family that fits in one panel isn't split, and nor are
+  the words in it that share an ending, of any length, if they fit.
+
+**Only tested**
+- Reading the list, and reporting its mistakes.
+- The known patterns. Each has examples, as has every letter that changes a prefix, and cases where
+  it mustn't apply.
+- That the search chooses regular changes whenever they can spell the word. That's tried on
+  generated words with up to four prefixes and four suffixes, in lower case and in capitals. That an
+  exception is as small as it can be is only tried on examples.
+- The order of words and panels, and that a split is even.
+- The picture. A separate reader follows every line of the SVG, applies the marks as they're worded,
+  and compares each path's spelling, parts and exceptions with the list. It checks that each
+  finished word is beside its own dot, that tiles keep apart, and that each text stays inside its
+  tile, its mark and its panel. It measures text in DejaVu Sans, for a to z in both cases, digits,
+  é, apostrophes and hyphens.
+- Saving. The same reader reads the printed sheet and the saved files, for generated lists.
+
+**Not checked**
+- Whether a word is spelled correctly, or its parts are the true ones.
+- The width of other letters, or of any text in Verdana. The estimates are meant to be generous, but
+  a few letters, such as Щ, are wider.
