@@ -155,3 +155,10 @@ test "each kind of mistake says how to mend the line" with scenarios {
     ])
   })
 }
+
+test "a comment ends with its line, in a list that was saved with carriage returns" with scenarios {
+  with_tool(() => {
+    outcome = run_command("", input: "hope  # the base\rhoping = hope -ing\r")
+    expect outcome.stdout.contains("<desc>Words built on hope: hope, hoping</desc>")
+  })
+}
