@@ -162,3 +162,33 @@ test "a comment ends with its line, in a list that was saved with carriage retur
     expect outcome.stdout.contains("<desc>Words built on hope: hope, hoping</desc>")
   })
 }
+
+// Everything at which Unicode says that a line has to end (UAX #14).
+table LineEnd | characters: Str {
+  line_feed   | "\n"
+  windows     | "\r\n"
+  old_mac     | "\r"
+  vertical    | "\u{b}"
+  form_feed   | "\u{c}"
+  next_line   | "\u{85}"
+  line        | "\u{2028}"
+  paragraph   | "\u{2029}"
+}
+
+// A word, a comment, or both. With neither, the line holds only spaces.
+data TypedLine { sample: Sample?, has_comment: Bool, end: LineEnd }
+
+fn TypedLine.typed(self) -> Text {
+  "{@sample?.line() else ""}  {if @has_comment { "# week 1" } else { "" }}{@end.characters}"
+}
+
+test "every word is read, and every line counted, however the lines end" (
+  first: Sample,
+  lines: List<TypedLine>,
+) {
+  list = first.line() + "\n" + lines.map(line => line.typed()).join("")
+  expect parse_list(list) == samples.words_of([first] + lines.filter_map(line => line.sample))
+  expect parse_list(list + "hope!") fails Failure.bad_list([
+    "line {lines.size + 2}: a word can't contain '!'",
+  ])
+}
