@@ -19,6 +19,8 @@
 ## Other rules that a user would notice
 - Every mistake in a list is reported with its line, and then nothing is drawn. A list with no words
   is a mistake.
+- A line can end in any of Unicode's ways, such as a lone carriage return or a word processor's line
+  break.
 - A word may hold letters, digits, accents, apostrophes and hyphens. Accents are normalized (NFC),
   and an en dash counts as a hyphen.
 - A word has one base. In a compound, the other is entered as a prefix or a suffix. A connecting

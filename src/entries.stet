@@ -35,6 +35,15 @@ fn describe(c: Char) -> Text {
   if unicode.is_printable(c) { "'{c}'" } else { "the hidden character U+{Int(c).hex(4)}" }
 }
 
+// Spreadsheets and word processors have more ways to end a line than `lines` knows.
+pub fn lines_of(list: Str) -> List<Str> {
+  list.lines().flat_map(line => unicode.split_where(line, c => ends_a_line(c)))
+}
+
+fn ends_a_line(c: Char) -> Bool {
+  c is '\r' | '\u{b}' | '\u{c}' | '\u{85}' | '\u{2028}' | '\u{2029}'
+}
+
 // Returns none for a line that's blank or only a comment.
 pub fn parse_line(line: Str) -> Entry? {
   (uncommented, _) = line.cut('#')

@@ -29,7 +29,7 @@ type Failure = bad_list(List<Text>) | read_failed(Text) | write_failed(Text)
 fn parse_list(input: [u8]) -> List<Word> {
   text = input.utf8() else fail Failure.bad_list(["save the word list as plain text, in UTF-8"])
   var found = List<Word>(), mistakes = List<Text>()
-  for index, line in text.trim_prefix("\u{feff}").lines() {
+  for index, line in entries.lines_of(text) {
     entry = entries.parse_line(line) catch mistake {
       mistakes.push("line {index + 1}: {mistake.message()}")
       continue
