@@ -51,3 +51,7 @@ test "any line gives a mistake, or parts that aren't empty" (line: Text) {
   entry = parse_line(line) catch _ { return }
   if entry is some(found) { expect found.parts().all(part => not part.is_empty()) }
 }
+
+test "a sharp sign in a word is a mistake, and doesn't begin a comment" {
+  expect parse_line(each("C#", "F#m = F# -m")) fails :bad_character('#')
+}
