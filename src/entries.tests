@@ -55,3 +55,23 @@ test "any line gives a mistake, or parts that aren't empty" (line: Text) {
 test "a sharp sign in a word is a mistake, and doesn't begin a comment" {
   expect parse_line(each("C#", "F#m = F# -m")) fails :bad_character('#')
 }
+
+// The character is typed in a word, and then in a part. A space or an = would end the word.
+fn expect_kept_or_refused(c: Char) {
+  if c.is_space() or c == '=' { return }
+  typed = each("q{c}", "q{c}q")
+  tidied = unicode.nfc(typed).replace("–", "-")
+  (line, spelling, suffixes): (Text, Text, List<Text>) = each(
+    (typed, tidied, []),
+    ("{typed}s = {typed} -s", "{tidied}s", ["s"]),
+    ("qs = {typed} -s", "qs", ["s"]),
+  )
+  entry = parse_line(line) catch _ { return }
+  expect entry?.spelling == spelling and entry?.suffixes == suffixes
+}
+
+test "no ASCII character silently cuts a line short" {
+  expect_kept_or_refused(Char(u8(each(0..128))))
+}
+
+test "no other character silently cuts a line short" (c: Char) { expect_kept_or_refused(c) }
