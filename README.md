@@ -19,7 +19,8 @@ read, and 3 if the panels can't be written.
 
 ## The word list
 Each line is a word, `=`, and its parts. A prefix ends with a hyphen, a suffix begins with one, and
-the base has none. Write each part in full, as it is before any change.
+the base has none. Write each part in full, as it is before any change. A `#` after a space, or at
+the start of a line, begins a comment.
 
     hope
     unhopeful = un- hope -ful

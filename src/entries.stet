@@ -46,10 +46,8 @@ fn ends_a_line(c: Char) -> Bool {
 
 // Returns none for a line that's blank or only a comment.
 pub fn parse_line(line: Str) -> Entry? {
-  (uncommented, _) = line.cut('#')
-
   // Word processors turn a hyphen after a space into a dash, and may store accents separately.
-  text = unicode.nfc(unicode.trim(uncommented)).replace("–", "-")
+  text = unicode.nfc(unicode.trim(without_comment(line))).replace("–", "-")
   if text.is_empty() { return none }
 
   (before, after) = text.cut('=')
@@ -61,6 +59,13 @@ pub fn parse_line(line: Str) -> Entry? {
 
   // A word that stands alone is its own base.
   parse_parts(spelling, after else spelling)
+}
+
+// A # with no space before it, as in "C#", is kept, so that it's reported as a mistake.
+fn without_comment(line: Str) -> Str {
+  (before, _) = line.cut('#')
+  is_in_word = before.char_list().last() is some(last) and not last.is_space()
+  if is_in_word { line.first_bytes(before.size + 1) } else { before }
 }
 
 fn parse_parts(spelling: Str, text: Str) -> Entry {

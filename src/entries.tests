@@ -53,7 +53,7 @@ test "any line gives a mistake, or parts that aren't empty" (line: Text) {
 }
 
 test "a sharp sign in a word is a mistake, and doesn't begin a comment" {
-  expect parse_line(each("C#", "F#m = F# -m")) fails :bad_character('#')
+  expect parse_line(each("C#", "F#m = F# -m", "hope# week 3")) fails :bad_character('#')
 }
 
 // The character is typed in a word, and then in a part. A space or an = would end the word.
