@@ -76,6 +76,17 @@ test "any other change is an exception, which is as small as it can be" {
   expect word(line).has_exception()
 }
 
+test "a part that changes at both ends has a mark at each of its joins" {
+  (line, expected) = each(
+    ("emission = ex- mit -ion", "exception x+>, exception t+>ss"),
+    ("transcription = trans- scribe -ion", "exception s+>, exception be+>pt"),
+    ("ascription = ad- scribe -ion", "exception d+>, exception be+>pt"),
+    ("fulfilment = full- fill -ment", "exception l+>, exception l+>"),
+    ("awfully = awe -full -ly", "exception e+>, exception l+>"),
+  )
+  expect changes_in(line) == expected
+}
+
 test "the spelling is divided by where its letters came from" {
   expect word("unhappiness = un- happy -ness").runs().map(run => "{run.role.name} {run.letters}")
     == ["prefix un", "base happ", "added i", "suffix ness"]
