@@ -217,3 +217,49 @@ test "no number of regular changes is mistaken for one exception" {
   run = "e".repeat(count)
   expect not word("h{run}{run}d = h{run} {"-ee ".repeat(count)} -ed").has_exception()
 }
+
+type Few = Int where 0 <= it <= 3
+type KeptCount = Int where 1 <= it <= 4
+
+// How many letters a join cuts and adds, and how many the part after it keeps.
+data JoinPlan { cut_before: Few, added: Few, cut_after: Few, kept: KeptCount }
+
+type JoinPlans = List<JoinPlan> where 1 <= it.size <= 4
+
+fn next_letters(edit unused: List<Char>, count: Int) -> Text {
+  unused.split_off(unused.size - count).map(letter => "{letter}").join("")
+}
+
+// No letter is used twice, so there's no doubt about which part or which join it belongs to.
+test "each change is found at the join where it was made" (
+  first_kept: KeptCount,
+  plans: JoinPlans,
+  prefix_count: u8,
+) {
+  var unused = "ABCDEFGHIJKLMNOPQRSTUVWXYZabcdéfghijklmñopqrstüvwxyz0123456789".char_list()
+  var spelling = next_letters(edit unused, first_kept)
+  var parts: List<Text> = [spelling], made = List<Edit>()
+  for plan in plans {
+    letters = Edit {
+      cut_before: next_letters(edit unused, plan.cut_before),
+      added: next_letters(edit unused, plan.added),
+      cut_after: next_letters(edit unused, plan.cut_after),
+    }
+
+    kept = next_letters(edit unused, plan.kept)
+    parts[parts.size - 1] += letters.cut_before
+    parts.push(letters.cut_after + kept)
+    spelling += letters.added + kept
+    made.push(letters)
+  }
+
+  base_at = Int(prefix_count) % parts.size
+  found = Word(Entry {
+    spelling,
+    prefixes: copy parts[..base_at],
+    base: parts[base_at],
+    suffixes: copy parts[base_at + 1..],
+  })
+
+  expect (found.prefixes.reversed() + found.suffixes).map(affix => affix.change.letters) == made
+}
