@@ -33,6 +33,7 @@
   an ending that needs several panels comes after those that don't.
 - A panel repeats its base where one copy would let a path spell an unlisted word.
 - Parts that join unchanged get no mark, even where a pattern could have applied, as in "ageing".
+- Exceptions touch as few letters as they can, even if that takes a mark at each end of a part.
 - A change inside a part is an exception at one of its joins. With no affix, as in `mice = mouse`,
   it's marked after the base.
 - `--out` makes the folder, replaces files of the same name and prints the names. It removes

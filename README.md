@@ -63,8 +63,9 @@ each panel, before it's drawn. They don't say how long a run takes, or that it h
 - The known patterns. Each has examples, as has every letter that changes a prefix, and cases where
   it mustn't apply.
 - That the search chooses regular changes whenever they can spell the word. That's tried on
-  generated words with up to four prefixes and four suffixes, in lower case and in capitals. That an
-  exception is as small as it can be is only tried on examples.
+  generated words with up to four prefixes and four suffixes, in lower case and in capitals. That each
+  exception is at its own join, and as small as it can be, is tried on examples and on generated
+  words with no letter twice.
 - The order of words and panels, and that a split is even.
 - The picture. A separate reader follows every line of the SVG, applies the marks as they're worded,
   and compares each path's spelling, parts and exceptions with the list. It checks that each

@@ -8,22 +8,34 @@ part proofs/alignment
 
 import ./changes { Edit, Join }
 
-const regular_cost = 3
+// Costs are compared by their first field, and each later one only breaks a tie.
+data Cost {
+  // The bytes that exceptions cut or add. As this comes first, a regular word gets no exception,
+  // and changes at two joins aren't run together to save a mark.
+  touched: Int = 0,
+  exceptions: Int = 0,
 
-// It's never less than a regular change at every join, so a regular word can't get an exception.
-fn exception_cost(join_count: Size) -> Int { max(20, regular_cost * join_count) }
+  // The bytes cut after a join, so that "fully" loses the l of "full" and not of "ly".
+  cut_after: Int = 0,
+  regular_changes: Int = 0,
+}
 
-// An exception also pays for each byte that it touches, so that it's as small as it can be. A cut
-// after the join costs more than one before it, so "fully" loses the l of "full" and not of "ly".
-const cut_before_cost = 2
-const added_cost = 2
-const cut_after_cost = 3
+Cost is Ordered
+
+fn Cost.plus(self, other: Cost) -> Cost? {
+  Cost {
+    touched: try @touched.checked_add(other.touched),
+    exceptions: try @exceptions.checked_add(other.exceptions),
+    cut_after: try @cut_after.checked_add(other.cut_after),
+    regular_changes: try @regular_changes.checked_add(other.regular_changes),
+  }
+}
 
 // How far the walk has got, in bytes. `offset` is in the part, and is none within an exception at
 // the join after the part. `spelled` is in the spelling.
 data Place { part: Int, offset: Int?, spelled: Int }
 
-data Step { cost: Int, from: Place?, to: Place }
+data Step { cost: Cost, from: Place?, to: Place }
 
 // The letters of one part that are still there in the spelling.
 data Kept { start: Int, end: Int, spelled_start: Int, spelled_end: Int }
@@ -53,7 +65,10 @@ fn cheapest_walk(parts: [Text], joins: [Join], spelling: Str) -> List<Place> {
   regular_edits = joins.map(join => join.regular_changes().map(change => change.letters))
   goal = Place { part: joins.size, offset: parts[joins.size].size, spelled: spelling.size }
   var came_from = Map<Place, Place?>(), queue = Heap<Step>()
-  queue.push(Step { cost: 0, from: none, to: Place { part: 0, offset: 0, spelled: 0 } }, is_cheaper)
+  queue.push(
+    Step { cost: Cost {}, from: none, to: Place { part: 0, offset: 0, spelled: 0 } },
+    is_cheaper,
+  )
 
   // The queue always holds a place that can reach the goal, and is further on than any seen so far.
   spec var furthest = -1
@@ -77,7 +92,7 @@ fn cheapest_walk(parts: [Text], joins: [Join], spelling: Str) -> List<Place> {
         or (any move in onward[at..] { progress(move.1, parts, spelling) > furthest })
 
       if not came_from.has(to) {
-        total = step.cost.checked_add(cost) else panic("no word is long enough to cost this much")
+        total = step.cost.plus(cost) else panic("no word is long enough to cost this much")
         queue.push(Step { cost: total, from: step.to, to }, is_cheaper)
       }
     }
@@ -104,7 +119,7 @@ fn moves(
   parts: [Text],
   regular_edits: [List<Edit>],
   spelling: Str,
-) -> List<(Int, Place)> {
+) -> List<(Cost, Place)> {
   proved require is_inside(from, parts, spelling), regular_edits.size == parts.size - 1
   claim every move in result { is_move(from, move.1, parts, spelling) }
   claim if from.part < parts.size - 1 {
@@ -116,13 +131,13 @@ fn moves(
   Place { part, spelled, .. } = from
   unspelled = spelling[spelled..]
   next_letter = unspelled.chars.first()
-  var found = List<(Int, Place)>()
+  var found = List<(Cost, Place)>()
 
   // An exception can add another letter, or end anywhere in the next part.
   offset = from.offset else {
     if next_letter is some(letter) {
       size = letter.utf8_size()
-      found.push((added_cost * size, Place { ..from, spelled: spelled + size }))
+      found.push((Cost { touched: size }, Place { ..from, spelled: spelled + size }))
     }
 
     cuts = letter_boundaries(parts[part + 1])
@@ -134,7 +149,8 @@ fn moves(
         }
       }
 
-      found.push((cut_after_cost * cut, Place { part: part + 1, offset: cut, spelled }))
+      cost = Cost { touched: cut, cut_after: cut }
+      found.push((cost, Place { part: part + 1, offset: cut, spelled }))
     }
 
     return found
@@ -143,7 +159,7 @@ fn moves(
   rest = parts[part][offset..]
   if next_letter is some(letter) and rest.chars.first() == letter {
     size = letter.utf8_size()
-    found.push((0, Place { part, offset: offset + size, spelled: spelled + size }))
+    found.push((Cost {}, Place { part, offset: offset + size, spelled: spelled + size }))
   }
 
   // The last part has no join after it.
@@ -151,12 +167,12 @@ fn moves(
   for letters in edits {
     if rest == letters.cut_before and unspelled.starts_with(letters.added) {
       proof utf8_match(spelling, letters.added, spelled)
-      cost = if letters == Edit {} { 0 } else { regular_cost }
+      cost = Cost { regular_changes: Int(letters != Edit {}) }
       found.push((cost, Place { part: part + 1, offset: 0, spelled: spelled + letters.added.size }))
     }
   }
 
-  opening_cost = exception_cost(regular_edits.size) + cut_before_cost * rest.size
+  opening_cost = Cost { touched: rest.size, exceptions: 1 }
   found.push((opening_cost, Place { part, offset: none, spelled }))
   found
 }

@@ -83,6 +83,7 @@ test "a part that changes at both ends has a mark at each of its joins" {
     ("ascription = ad- scribe -ion", "exception d+>, exception be+>pt"),
     ("fulfilment = full- fill -ment", "exception l+>, exception l+>"),
     ("awfully = awe -full -ly", "exception e+>, exception l+>"),
+    ("affection = ad- fact -ion", "changed d+>f, exception act+>ect"),
   )
   expect changes_in(line) == expected
 }
