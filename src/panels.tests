@@ -68,3 +68,22 @@ test "each word is in one panel, with all that share an ending that fits" (
     }
   }
 }
+
+// The sizes of the panels, for a family that has this many words with each ending, in order.
+fn panel_sizes(endings: [Int], max_words: WordLimit) -> List<Int> {
+  var list = List<Word>()
+  for at, count in endings {
+    suffix = at.zero_pad(3)
+    for prefix in 0..count {
+      list.push(word("{prefix}do{suffix} = {prefix}- do -{suffix}"))
+    }
+  }
+
+  make_panels(list, max_words).map(panel => panel.words.size)
+}
+
+test "a split doesn't leave one word by itself for no reason" {
+  expect panel_sizes([4, 5, 1], 8) == [4, 6]
+  expect panel_sizes([4, 4, 1], 8) == [4, 5]
+  expect panel_sizes([13], 4) == [4, 3, 3, 3]
+}
