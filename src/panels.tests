@@ -87,3 +87,35 @@ test "a split doesn't leave one word by itself for no reason" {
   expect panel_sizes([4, 4, 1], 8) == [4, 5]
   expect panel_sizes([13], 4) == [4, 3, 3, 3]
 }
+
+// Every way to cut these endings, in order, into panels that hold them.
+fn all_divisions(endings: [Int], max_words: Int) -> List<List<Int>> {
+  if endings.is_empty() { return [[]] }
+  var found = List<List<Int>>()
+  for count in 1..=endings.size {
+    first: List<Int> = [endings[..count].sum()]
+    if first[0] > max_words { break }
+    for rest in all_divisions(endings[count..], max_words) { found.push(first + rest) }
+  }
+
+  found
+}
+
+fn spread(sizes: [Int]) -> Int { (sizes.max() else 0) - (sizes.min() else 0) }
+
+test "a family takes as few panels as it can, and two are as even as they can be" {
+  max_words = 5
+  endings = [each(0..=5), each(1..=5), each(1..=5), each(1..=5)].filter(count => count > 0)
+  best = all_divisions(endings, max_words).min_by(sizes => (sizes.size, spread(sizes)))
+    else panic("each ending fits in a panel")
+  found = panel_sizes(endings, max_words)
+  expect found.size == best.size
+  if found.size == 2 { expect spread(found) == spread(best) }
+}
+
+test "panels of words that needn't stay together differ by one word at most" {
+  count = each(1..=40)
+  max_words = each(1..=9)
+  found = panel_sizes(each([count], List.filled(count, 1)), max_words)
+  expect found.size == count.ceil_div(max_words) and spread(found) <= 1
+}
