@@ -66,7 +66,8 @@ each panel, before it's drawn. They don't say how long a run takes, or that it h
   generated words with up to four prefixes and four suffixes, in lower case and in capitals. That each
   exception is at its own join, and as small as it can be, is tried on examples and on generated
   words with no letter twice.
-- The order of words and panels, and that a split is even.
+- The order of words and panels. That endings which fit in a panel share as few panels as that order
+  allows, and that two such panels are as even as they can be, is tried on small families.
 - The picture. A separate reader follows every line of the SVG, applies the marks as they're worded,
   and compares each path's spelling, parts and exceptions with the list. It checks that each
   finished word is beside its own dot, that tiles keep apart, and that each text stays inside its

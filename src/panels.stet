@@ -227,8 +227,8 @@ fn split(family: [Word], max_words: WordLimit) -> List<List<Word>> {
   packed + large
 }
 
-// Fills panels with whole groups, in order. It aims for even panels, so that nine words make five
-// and four, and not eight and one.
+// Fills as few panels as it can with whole groups, in order. It aims for even panels, so that nine
+// words make five and four, and not eight and one.
 fn pack(groups: [List<Word>], max_words: WordLimit) -> List<List<Word>> {
   proved require every group in groups { 1 <= group.size <= max_words }
   claim every group in groups {
@@ -247,12 +247,9 @@ fn pack(groups: [List<Word>], max_words: WordLimit) -> List<List<Word>> {
   claim every share in result { 1 <= share.size <= max_words }
   claim every word: Word { times_among(result, word) == times_among(groups, word) }
 
-  if groups.is_empty() { return [] }
   total = groups.sum(group => group.size)
-  fair_share = total.ceil_div(total.ceil_div(max_words))
-  prove if total <= max_words { fair_share == total }
-
-  var shares = List<List<Word>>()
+  needed = panels_needed(groups, max_words)
+  var shares = List<List<Word>>(), words_left = total, fair_share = 0
   for at, group in groups {
     invariant every word: Word { times_among(shares, word) == times_among(groups[..at], word) }
     invariant every done in groups[..at] {
@@ -264,14 +261,47 @@ fn pack(groups: [List<Word>], max_words: WordLimit) -> List<List<Word>> {
         and (at == 0 or shares[0].size == groups[..at].sum(done => done.size))
     }
 
+    // A group that fits is added if that saves a panel, or brings this one nearer its fair share.
     if shares.last() is some(last)
-        and last.size < fair_share
-        and last.size + group.size <= max_words {
+        and last.size + group.size <= max_words
+        and (shares.size + needed[at] > needed[0] or last.size + group.size / 2 < fair_share) {
       shares[shares.size - 1].extend(group)
     } else {
       shares.push(group)
+      fair_share = words_left.ceil_div(needed[at])
     }
+
+    words_left -= group.size
   }
 
   shares
+}
+
+// For each group, the fewest panels that can hold it and all those after it.
+fn panels_needed(groups: [List<Word>], max_words: WordLimit) -> List<Int> {
+  proved require every group in groups { 1 <= group.size <= max_words }
+  claim result.size == groups.size
+  claim every count in result { count >= 1 }
+  claim if groups.sum(group => group.size) <= max_words {
+    every count in result { count == 1 }
+  }
+
+  var needed = List<Int>(), count = 0, room = 0
+  for at, group in reverse groups {
+    invariant if groups.sum(other => other.size) <= max_words {
+      count == Int(at < groups.size)
+        and room == count * max_words - groups[at..].sum(done => done.size)
+        and every earlier in needed { earlier == 1 }
+    }
+
+    if group.size > room {
+      count += 1
+      room = max_words
+    }
+
+    room -= group.size
+    needed.push(count)
+  }
+
+  needed.reversed()
 }
