@@ -7,6 +7,15 @@
   README.md lists them.
 - It doesn't say when a family is large. Here that's more than 8 words, unless the user says
   otherwise. A word's "ending" is its suffixes, compared from the base outward.
+- It doesn't say where to mark a change inside a part. Here it goes to a join, so "mistook" is marked
+  before its base, "pronunciation" on both sides of it, and `accept = ad- capt` has one exception
+  that takes in the regular d → c. The alternative is a mark on the part itself.
+- Should a missed change be pointed out? `hopeing = hope -ing` is drawn with no warning. A warning
+  would catch that slip, but would also name "ageing" and "noticeable".
+- Should a first capital be ignored? A word processor may add one to each line, which here makes an
+  exception or a second family. Ignoring it would merge `Polish` and `polish`.
+- May a base hold a hyphen? Here `x-ray` is refused, and has to be `x-ray = x- ray`. Allowing it
+  would let `un-hope-ful` pass as one part.
 
 ## Rules that must always hold
 1. Every word that I entered can be read across exactly one panel.

@@ -52,11 +52,12 @@ each panel, before it's drawn. They don't say how long a run takes, or that it h
 - A word keeps the spelling and the parts that were entered. Applying its changes to those parts
   gives its exact spelling, and so do the letters of the finished word.
 - The search for a word's changes never gives up, and never splits a character.
-- Each change is judged at its own join, on its side of the base and between the two parts that meet
-  there. It's an exception exactly when no known pattern gives it there, and otherwise it's plain or
-  has that pattern's kind. The patterns themselves are only tested.
+- A change is an exception exactly when no known pattern gives it at the join where it's marked.
+  Otherwise it has that pattern's kind. The patterns themselves, and the choice of join, are only
+  tested.
 - No panel is empty or has too many words. A family that fits in one panel isn't split, and nor are
-  the words in it that share an ending, of any length, if they fit.
+  the words in it that share an ending, if they fit. Endings are compared from the base outward, so
+  "hopefully" goes with "hopeful", and not with "hopelessly".
 
 **Only tested**
 - Reading the list, and reporting its mistakes.
@@ -76,6 +77,7 @@ each panel, before it's drawn. They don't say how long a run takes, or that it h
 - Saving. The same reader reads the printed sheet and the saved files, for generated lists.
 
 **Not checked**
-- Whether a word is spelled correctly, or its parts are the true ones.
+- Whether a word is spelled correctly, or its parts are the true ones. A misspelling that needs no
+  change, or fits a pattern, gets no warning, as with "hopeing" and "openning".
 - The width of other letters, or of any text in Verdana. The estimates are meant to be generous, but
   a few letters, such as Щ, are wider.
