@@ -10,12 +10,6 @@
 - It doesn't say where to mark a change inside a part. Here it goes to a join, so "mistook" is marked
   before its base, "pronunciation" on both sides of it, and `accept = ad- capt` has one exception
   that takes in the regular d → c. The alternative is a mark on the part itself.
-- Should a missed change be pointed out? `hopeing = hope -ing` is drawn with no warning. A warning
-  would catch that slip, but would also name "ageing" and "noticeable".
-- Should a first capital be ignored? A word processor may add one to each line, which here makes an
-  exception or a second family. Ignoring it would merge `Polish` and `polish`.
-- May a base hold a hyphen? Here `x-ray` is refused, and has to be `x-ray = x- ray`. Allowing it
-  would let `un-hope-ful` pass as one part.
 
 ## Rules that must always hold
 1. Every word that I entered can be read across exactly one panel.
@@ -24,6 +18,7 @@
 4. A change that fits no known pattern is labeled as an exception, and a regular one isn't.
 5. A panel is never crowded: a large family is split, and words that share an ending stay together
    if they fit in one panel.
+6. A warning never changes a panel or the exit code.
 
 ## Other rules that a user would notice
 - Every mistake in a list is reported with its line, and then nothing is drawn. A list with no words
@@ -32,6 +27,8 @@
   break.
 - A word may hold letters, digits, accents, apostrophes and hyphens. Accents are normalized (NFC),
   and an en dash counts as a hyphen.
+- After the =, a base may hold single hyphens inside it if the word holds a hyphen too, as in
+  `x-rays = x-ray -s`. It's still one tile. A prefix or a suffix may not.
 - A word has one base. In a compound, the other is entered as a prefix or a suffix. A connecting
   vowel such as `-o-` can be on either side.
 - Capitals count: `Polish` and `polish` are two families, and `Hopeful = hope -ful` is an exception.
@@ -42,6 +39,9 @@
   an ending that needs several panels comes after those that don't.
 - A panel repeats its base where one copy would let a path spell an unlisted word.
 - Parts that join unchanged get no mark, even where a pattern could have applied, as in "ageing".
+- A word with no exception gets a warning if it misses a usual change, as "hopeing" does. One line
+  gives the word with all its missed changes made, even if the word is listed twice. A new letter
+  takes the case of its part's last letter.
 - Exceptions touch as few letters as they can, even if that takes a mark at each end of a part.
 - A change inside a part is an exception at one of its joins. With no affix, as in `mice = mouse`,
   it's marked after the base.
