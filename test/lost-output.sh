@@ -1,0 +1,15 @@
+#!/bin/sh
+# Runs the built program, $PROGRAM, with a full disk behind its output.
+set -e
+
+echo 'hoping = hope -ing' > words.txt
+
+expect_loss_to_be_reported() {
+  code=0
+  "$PROGRAM" "$@" > /dev/full 2> err || code=$?
+  test "$code" = 3 || { echo "$*: the exit code is $code"; exit 1; }
+  test "$(cat err)" = 'word-panels: the output is incomplete: "standard output": the disk is full'
+}
+
+expect_loss_to_be_reported words.txt --out panels
+grep -q hoping panels/hope-1.svg
