@@ -79,6 +79,9 @@ fn mention_exceptions(list: [Word]) {
 fn tell(message: Str) { io.print_error("{program}: {message}") }
 
 fn main() -> u8 {
+  // All output goes by a call that fails if it's lost, apart from the help, which cli prints.
+  claim never uses Console except [io.with_stdout, cli.read, cli.report]
+
   options = cli.read<Options>(program) catch e { return cli.report(e) }
   run(options) catch failure {
     match failure {

@@ -13,3 +13,10 @@ expect_loss_to_be_reported() {
 
 expect_loss_to_be_reported words.txt --out panels
 grep -q hoping panels/hope-1.svg
+
+# So does every other way to print, whether or not the output fits in a buffer.
+awk 'BEGIN { for (i = 0; i < 1000; i++) printf "a%090d\n", i }' > many.txt
+expect_loss_to_be_reported words.txt
+expect_loss_to_be_reported many.txt
+expect_loss_to_be_reported many.txt --out many
+expect_loss_to_be_reported --help
