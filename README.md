@@ -15,7 +15,7 @@ Build it with `stet build`, which writes tmp/main. Then:
 
 Open the files in a web browser. A family with more than 8 words, or `--max-words`, is split by its
 endings. The exit code is 1 for a mistake in the list, 2 for a wrong option or a list that can't be
-read, and 3 if the panels can't be written.
+read, and 3 if the panels or any other output can't be written.
 
 ## The word list
 Each line is a word, `=`, and its parts. A prefix ends with a hyphen, a suffix begins with one, and
@@ -74,7 +74,8 @@ each panel, before it's drawn. They don't say how long a run takes, or that it h
   finished word is beside its own dot, that tiles keep apart, and that each text stays inside its
   tile, its mark and its panel. It measures text in DejaVu Sans, for a to z in both cases, digits,
   é, apostrophes and hyphens.
-- Saving. The same reader reads the printed sheet and the saved files, for generated lists.
+- Saving. The same reader reads the printed sheet and the saved files, for generated lists. A
+  script checks that output which is lost to a full disk gives exit code 3.
 
 **Not checked**
 - Whether a word is spelled correctly, or its parts are the true ones. A misspelling that needs no

@@ -51,15 +51,13 @@ fn run(options: Options) {
   list = parse_list(input)
   mention_exceptions(list)
   all_panels = panels.make_panels(list, options.max_words)
-  write_panels(all_panels, options.out) catch e {
-    fail Failure.write_failed("the output is incomplete: {e}")
-  }
+  write_panels(all_panels, options.out) catch e { fail Failure.write_failed("{e}") }
 }
 
 fn write_panels(all_panels: [Panel], out: cli.File?) {
   target = out else return io.with_stdout(add => add(svg.document(all_panels.map(layout.draw))))
   saved = folder.save(all_panels, target.path())
-  for name in saved.names { Console.print(name) }
+  io.with_stdout(add => for name in saved.names { add("{name}\n") })
 
   // It may be an old panel with a mistake in it, but it isn't ours to remove.
   for name in saved.others {
@@ -78,11 +76,25 @@ fn mention_exceptions(list: [Word]) {
 
 fn tell(message: Str) { io.print_error("{program}: {message}") }
 
+fn report_lost_output(reason: Str) -> u8 {
+  tell("the output is incomplete: {reason}")
+  3
+}
+
+// Prints the help, or says what's wrong with the options.
+fn print_usage(request: cli.Error) -> u8 {
+  exit_code = cli.report(request)
+
+  // This adds nothing, but fails if the help was lost.
+  io.with_stdout(_ => {}) catch e { return report_lost_output("{e}") }
+  exit_code
+}
+
 fn main() -> u8 {
   // All output goes by a call that fails if it's lost, apart from the help, which cli prints.
   claim never uses Console except [io.with_stdout, cli.read, cli.report]
 
-  options = cli.read<Options>(program) catch e { return cli.report(e) }
+  options = cli.read<Options>(program, prints_help: false) catch e { return print_usage(e) }
   run(options) catch failure {
     match failure {
       :bad_list(mistakes) => {
@@ -93,10 +105,7 @@ fn main() -> u8 {
         tell(message)
         return 2
       }
-      :write_failed(message) => {
-        tell(message)
-        return 3
-      }
+      :write_failed(message) => return report_lost_output(message)
     }
   }
 
