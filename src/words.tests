@@ -88,6 +88,33 @@ test "a part that changes at both ends has a mark at each of its joins" {
   expect changes_in(line) == expected
 }
 
+test "a known prefix change keeps its own mark, and a change inside the next part follows it" {
+  (line, expected) = each(
+    ("effect = ex- fact", "changed x+>f, exception act+>ect"),
+    ("accept = ad- capt", "changed d+>c, exception apt+>ept"),
+    ("illiterate = in- letter -ate", "changed n+>l, exception etter+>iter"),
+    ("EFFECT = EX- FACT", "changed X+>F, exception ACT+>ECT"),
+    ("re-sung = re- sing", "added +>-, exception ing+>ung"),
+    ("acquaint = ad- cognit", "changed d+>c, exception cognit+>quaint"),
+    ("coeffect = con- ex- fact", "exception n+>, changed x+>f, exception act+>ect"),
+    ("accummodate = ad- con- mode -ate", "changed d+>c, exception on+>um, plain, dropped e+>"),
+  )
+  expect changes_in(line) == expected
+}
+
+test "a change stays before its part where the word shows no known prefix change" {
+  (line, expected) = each(
+    ("aspect = ad- spect", "exception d+>"),
+    ("imoral = in- moral", "exception n+>"),
+    ("Impossible = in- possible", "exception in+>Im"),
+    ("mistook = mis- take", "exception +take>took"),
+    ("forgotten = for- get -en", "exception +ge>go, doubled +>t"),
+    ("unpimp = un- in- pimp", "plain, exception in+>"),
+    ("inpimp = in- pimp", "plain"),
+  )
+  expect changes_in(line) == expected
+}
+
 test "the spelling is divided by where its letters came from" {
   expect word("unhappiness = un- happy -ness").runs().map(run => "{run.role.name} {run.letters}")
     == ["prefix un", "base happ", "added i", "suffix ness"]
