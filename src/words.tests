@@ -239,6 +239,38 @@ test "one stray letter doesn't turn a word's other changes into exceptions" (reg
   expect exception_count(found) == 1 and found.has_exception()
 }
 
+type PrefixChoices = List<(u8, u8)> where 1 <= it.size <= 4
+
+// The prefixes change by the patterns, and the base keeps its first letter. The rest of the word
+// has nothing to do with its parts, and nor has the prefix that may come first.
+test "every known prefix change keeps its own mark, whatever else changes" (
+  odd_start: (Letters, Letters)?,
+  choices: PrefixChoices,
+  base: Part,
+  endings: samples.Parts,
+  rest: Letters?,
+) {
+  regular = Regular {
+    prefixes: choices.map(((part, change)) => (Part.real(part), change)),
+    base,
+    suffixes: [],
+  }.entry()
+
+  var entry = Entry { ..regular, suffixes: endings.map(text_of) }
+  first_letter = regular.base.chars.first() else panic("a base has letters")
+  entry.spelling = regular.spelling.trim_suffix(regular.base) + "{first_letter}"
+  if rest is some(letters) { entry.spelling += text_of(letters) }
+  if odd_start is some((typed, spelled)) {
+    entry.prefixes.insert(0, text_of(typed).upper_ascii().replace("é", "É"))
+    entry.spelling = text_of(spelled) + entry.spelling
+  }
+
+  found = Word(entry)
+  for depth, affix in Word(regular).prefixes {
+    if affix.change.kind != :plain { expect found.prefixes[depth].change == affix.change }
+  }
+}
+
 test "no number of regular changes is mistaken for one exception" {
   // Each -ee drops an e. One exception could take as many from the base.
   count = each(1, 8, 20, 21, 40)
