@@ -7,9 +7,10 @@
   README.md lists them.
 - It doesn't say when a family is large. Here that's more than 8 words, unless the user says
   otherwise. A word's "ending" is its suffixes, compared from the base outward.
-- It doesn't say where to mark a change inside a part. Here it goes to a join, so "mistook" is marked
-  before its base, "pronunciation" on both sides of it, and `accept = ad- capt` has one exception
-  that takes in the regular d → c. The alternative is a mark on the part itself.
+- A join has one mark. So a prefix that also changes in some other way has one exception, which
+  takes in what would have been regular: `Impossible = in- possible` has "in → Im", and
+  `co-operate = con- operate` has "con → co-". Likewise a change inside a part takes in the dropped e
+  at its end, as in "cause → cus" for "accusing". Should these have two marks at one join?
 
 ## Rules that must always hold
 1. Every word that I entered can be read across exactly one panel.
@@ -18,7 +19,8 @@
 4. A change that fits no known pattern is labeled as an exception, and a regular one isn't.
 5. A panel is never crowded: a large family is split, and words that share an ending stay together
    if they fit in one panel.
-6. A warning never changes a panel or the exit code.
+6. A known prefix change is never shown as an exception, or as part of one.
+7. A warning never changes a panel or the exit code.
 
 ## Other rules that a user would notice
 - Every mistake in a list is reported with its line, and then nothing is drawn. A list with no words
@@ -43,7 +45,11 @@
   gives the word with all its missed changes made, even if the word is listed twice. A new letter
   takes the case of its part's last letter.
 - Exceptions touch as few letters as they can, even if that takes a mark at each end of a part.
-- A change inside a part is an exception at one of its joins. With no affix, as in `mice = mouse`,
-  it's marked after the base.
+- A word shows a known prefix change if it has the changed prefix and then a letter that the change
+  suits, or the prefix and then a hyphen. So "suggest" shows b → g even as `sub- jest`, and
+  `aspect = ad- spect` doesn't show d → s.
+- A change inside a part is an exception at one of its joins. It follows the part if there's no join
+  before it, as in `mice = mouse`, or a known prefix change is there, as in `effect = ex- fact`.
+- For sorting and splitting, "effect" has no ending, though it ends in a mark. "mice" has its own.
 - `--out` makes the folder, replaces files of the same name and prints the names. It removes
   nothing, and points out any other SVG files there. A file is named for its base, in lower case.

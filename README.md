@@ -40,7 +40,8 @@ the start of a line, begins a comment.
 | add hyphen | after a prefix | re-enter |
 
 Any other change gets a dashed mark that says "exception", such as mit → miss. The command lists
-those words as it runs, since a typing mistake looks the same.
+those words as it runs, since a typing mistake looks the same. A known prefix change keeps its own
+mark, so `effect = ex- fact` has x → f before its base, and the exception fact → fect after it.
 
 ## How far it's checked
 The proofs begin once a line has been read as a word and its parts. They end at the arrangement of
@@ -53,8 +54,8 @@ each panel, before it's drawn. They don't say how long a run takes, or that it h
   gives its exact spelling, and so do the letters of the finished word.
 - The search for a word's changes never gives up, and never splits a character.
 - A change is an exception exactly when no known pattern gives it at the join where it's marked.
-  Otherwise it has that pattern's kind. The patterns themselves, and the choice of join, are only
-  tested.
+  Otherwise it has that pattern's kind. A prefix may suit the next part as entered, or the word's
+  next letter. The patterns themselves, and the choice of join, are only tested.
 - No panel is empty or has too many words. A family that fits in one panel isn't split, and nor are
   the words in it that share an ending, if they fit. Endings are compared from the base outward, so
   "hopefully" goes with "hopeful", and not with "hopelessly".
@@ -67,6 +68,8 @@ each panel, before it's drawn. They don't say how long a run takes, or that it h
   generated words with up to four prefixes and four suffixes, in lower case and in capitals. That each
   exception is at its own join, and as small as it can be, is tried on examples and on generated
   words with no letter twice.
+- That a known prefix change keeps its own mark. That's tried on generated words with up to four
+  such prefixes, whose other letters have nothing to do with their parts.
 - The order of words and panels. That endings which fit in a panel share as few panels as that order
   allows, and that two such panels are as even as they can be, is tried on small families.
 - The picture. A separate reader follows every line of the SVG, applies the marks as they're worded,

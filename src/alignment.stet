@@ -2,6 +2,9 @@
 //
 // It's a search for the cheapest way to walk through the parts and the spelling together. Keeping a
 // letter is free, a regular change is cheap, and an exception, which can explain anything, is dear.
+//
+// If the cheapest walk would mislead a reader, some parts are pinned to the places in the spelling
+// where they have to begin, and the search runs again.
 must only panic explicitly
 
 part proofs/alignment
@@ -10,8 +13,11 @@ import ./changes { Edit, Join }
 
 // Costs are compared by their first field, and each later one only breaks a tie.
 data Cost {
-  // The bytes that exceptions cut or add. As this comes first, a regular word gets no exception,
-  // and changes at two joins aren't run together to save a mark.
+  // A pin is a cost and not a wall, so there's always a walk.
+  missed_pins: Int = 0,
+
+  // The bytes that exceptions cut or add. As this comes before the counts, a regular word gets no
+  // exception, and changes at two joins aren't run together to save a mark.
   touched: Int = 0,
   exceptions: Int = 0,
 
@@ -24,6 +30,7 @@ Cost is Ordered
 
 fn Cost.plus(self, other: Cost) -> Cost? {
   Cost {
+    missed_pins: try @missed_pins.checked_add(other.missed_pins),
     touched: try @touched.checked_add(other.touched),
     exceptions: try @exceptions.checked_add(other.exceptions),
     cut_after: try @cut_after.checked_add(other.cut_after),
@@ -40,25 +47,88 @@ data Step { cost: Cost, from: Place?, to: Place }
 // The letters of one part that are still there in the spelling.
 data Kept { start: Int, end: Int, spelled_start: Int, spelled_end: Int }
 
-// Returns an edit for each join. `joins[i]` is between `parts[i]` and `parts[i + 1]`.
-pub fn find_edits(parts: [Text], joins: [Join], spelling: Str) -> List<Edit> {
+// For each part that's pinned, the byte of the spelling at which its first letter has to be.
+type Pins = Map<Int, Int>
+
+// For each join, its edit and the byte of the spelling at which that ends.
+pub data Alignment { edits: List<Edit>, ends: List<Int> }
+
+// `joins[i]` is between `parts[i]` and `parts[i + 1]`.
+pub fn align(parts: [Text], joins: [Join], spelling: Str) -> Alignment {
   require joins.size > 0, parts.size == joins.size + 1
-  claim result.size == joins.size
-  claim changes.spelled_by(parts, result, parts.size) == spelling.bytes
+  claim result.edits.size == joins.size and result.ends.size == joins.size
+  claim changes.spelled_by(parts, result.edits, parts.size) == spelling.bytes
+  claim every at, end in result.ends {
+    changes.spelled_by(parts, result.edits, at + 1)?.size == end and end <= spelling.size
+  }
 
-  kept = kept_letters(cheapest_walk(parts, joins, spelling), parts, spelling)
-  edits = List.filled_by(joins.size, i => Edit {
-    cut_before: parts[i][kept[i].end..],
-    added: spelling[kept[i].spelled_end..kept[i + 1].spelled_start],
-    cut_after: parts[i + 1][..kept[i + 1].start],
-  })
+  // A pin is never moved, so there are no more rounds than parts.
+  var pins = Map<Int, Int>()
+  loop {
+    kept = kept_letters(cheapest_walk(parts, joins, spelling, pins), parts, spelling)
+    edits = List.filled_by(joins.size, i => Edit {
+      cut_before: parts[i][kept[i].end..],
+      added: spelling[kept[i].spelled_end..kept[i + 1].spelled_start],
+      cut_after: parts[i + 1][..kept[i + 1].start],
+    })
 
-  proof gaps_spell(parts, spelling, kept, edits, joins.size)
-  edits
+    proof gaps_spell(parts, spelling, kept, edits, joins.size)
+    prove every at in 0..joins.size {
+      changes.spelled_by(parts, edits, at + 1)?.size == kept[at + 1].spelled_start
+    } by {
+      gaps_spell(parts, spelling, kept, edits, at)
+    }
+
+    pin_count = pins.size
+    kinds = List.filled_by(joins.size, i => joins[i].classify(edits[i]).kind)
+    if kinds.has(:exception) { pin_changed_prefixes(edit pins, joins, kept, spelling) }
+    if pins.size == pin_count {
+      return Alignment { edits, ends: kept[1..].map(next => next.spelled_start) }
+    }
+  }
+}
+
+// A known prefix change keeps its own mark, so "effect" has x → f, and then "fact → fect". The
+// prefix and the next part are pinned, which leaves just that change between them.
+fn pin_changed_prefixes(edit pins: Pins, joins: [Join], kept: [Kept], spelling: Str) {
+  proved require kept.size == joins.size + 1
+
+  // This is where the prefixes so far end.
+  var earliest = 0
+  for at, join in joins {
+    if join.side != :prefix { break }
+
+    // If the prefix isn't here, an exception may add letters before it.
+    plain_end = end_of(join.before, spelling, earliest)
+    can_be_later = at > 0 and not pins.has(at) and plain_end is none
+    shown = changes.find_changed_prefix(join.before, spelling).first_where(extent => {
+      is_in_gap = earliest < extent.start and extent.end <= kept[at + 1].spelled_start
+      extent.start == earliest or (can_be_later and is_in_gap)
+    })
+
+    if shown is some(extent) and not pins.has(at + 1) {
+      pins[at] = extent.start
+      pins[at + 1] = extent.end
+    }
+
+    earliest = pins.get(at + 1) else plain_end else kept[at].spelled_end
+  }
+}
+
+// Returns none unless the spelling has these letters here.
+fn end_of(letters: Str, spelling: Str, start: Int) -> Int? {
+  rest = try spelling.bytes.slice(start, spelling.size)
+  if rest.starts_with(letters) { start + letters.size } else { none }
+}
+
+fn misses_pin(from: Place, to: Place, pins: Pins) -> Bool {
+  to.part != from.part
+    and pins.get(to.part) is some(spelled)
+    and to != Place { part: to.part, offset: 0, spelled }
 }
 
 // Dijkstra's algorithm. The graph is never built, since a regular word visits very little of it.
-fn cheapest_walk(parts: [Text], joins: [Join], spelling: Str) -> List<Place> {
+fn cheapest_walk(parts: [Text], joins: [Join], spelling: Str, pins: Pins) -> List<Place> {
   proved require joins.size > 0, parts.size == joins.size + 1
   claim is_walk(result, parts, spelling)
 
@@ -92,7 +162,9 @@ fn cheapest_walk(parts: [Text], joins: [Join], spelling: Str) -> List<Place> {
         or (any move in onward[at..] { progress(move.1, parts, spelling) > furthest })
 
       if not came_from.has(to) {
-        total = step.cost.plus(cost) else panic("no word is long enough to cost this much")
+        missed_pins = Int(misses_pin(step.to, to, pins))
+        total = step.cost.plus(Cost { ..cost, missed_pins })
+          else panic("no word is long enough to cost this much")
         queue.push(Step { cost: total, from: step.to, to }, is_cheaper)
       }
     }

@@ -11,6 +11,9 @@ pub fn Edit.apply(self, before: Str, after: Str) -> Text? {
   head + @added + tail
 }
 
+// The part before the join, with this edit made at its end.
+pub fn Edit.rewrite(self, before: Str) -> Text { before.trim_suffix(@cut_before) + @added }
+
 // What the first `count` parts spell, if `edits[i]` is made between `parts[i]` and `parts[i + 1]`.
 // It's none if a part lacks the letters that are cut from it, or if the same ones are cut twice.
 pub spec fn spelled_by(parts: [Text], edits: [Edit], count: Int) -> [u8]? {
@@ -57,6 +60,28 @@ pub fn Join.classify(self, letters: Edit) -> Change {
     else Change { kind: :exception, letters }
 }
 
+// A prefix may suit the next part as it was entered, or the letter that follows it in the word, as
+// in "suggest = sub- jest". Its change is an exception only if it suits neither.
+pub spec fn is_prefix_classed(join: Join, next_letter: Str, change: Change) -> Bool {
+  opaque
+  as_entered = is_classed_at(join, change)
+  as_spelled = is_classed_at(Join { ..join, after: next_letter }, change)
+  if change.kind == :exception { as_entered and as_spelled } else { as_entered or as_spelled }
+}
+
+pub fn Join.classify_prefix(self, next_letter: Str, letters: Edit) -> Change {
+  claim result.letters == letters
+  claim is_prefix_classed(self, next_letter, result)
+  claim (result.kind == :plain) == (letters == Edit {})
+
+  as_entered = @classify(letters)
+  if as_entered.kind != :exception { return as_entered }
+  Join { ..self, after: next_letter }.classify(letters)
+}
+
+// Returns "" if there's no letter of one byte here, since only those change a prefix.
+pub fn letter_at(spelling: Str, at: Int) -> Str { spelling.slice(at, at + 1) else "" }
+
 // The changes that a known pattern allows here, and the plain join. Which of them happened is up to
 // the word's spelling: it's "hopping" but "opening".
 pub fn Join.regular_changes(self) -> List<Change> {
@@ -71,6 +96,30 @@ pub fn Join.regular_changes(self) -> List<Change> {
 
   if before == @before { return [Change {}] + patterns }
   [Change {}] + patterns.flat_map(known => with_capitals(known, @before))
+}
+
+// The bytes of a spelling that one part takes.
+pub data Extent { start: Int, end: Int }
+
+// Each place where the spelling shows this prefix as a known pattern changes it. The spelling's
+// next letter has to suit the change, so "assure" shows d → s, and "aspect" doesn't.
+pub fn find_changed_prefix(prefix: Str, spelling: Str) -> List<Extent> {
+  // No pattern changes more than a prefix's last letter, and none makes it shorter.
+  unchanged = prefix.bytes.slice(0, prefix.size - 1) else return []
+  var found = List<Extent>()
+  for start in 0..spelling.size - prefix.size {
+    rest = spelling.bytes[start..]
+    if not rest.starts_with(unchanged) { continue }
+    join = Join { side: :prefix, before: prefix, after: letter_at(spelling, start + prefix.size) }
+    for known in join.regular_changes() {
+      changed = known.letters.rewrite(prefix)
+      if known.kind != :plain and rest.starts_with(changed) {
+        found.push(Extent { start, end: start + changed.size })
+      }
+    }
+  }
+
+  found
 }
 
 // Every known pattern changes some letters, and none reaches into the part after the join.

@@ -36,6 +36,13 @@ test "a base that changes by itself has a mark, but no suffix" {
   expect texts(drawing, :note)[1..] == ["base", "word", "exception"]
 }
 
+test "a change after a known prefix change is drawn after its base" {
+  lines: List<Str> = ["effect = ex- fact"]
+  expect texts(drawn(lines), :part) == ["ex", "fact"]
+  expect texts(drawn(lines), :mark) == ["x → f", "fact → fect"]
+  expect_to_read_back((lines + ["fact", "effects = ex- fact -s"]).map(word), 8)
+}
+
 fn as_read(found: Word) -> Reading {
   parts = found.prefixes.reversed().map(affix => "{affix.letters}-")
     + [found.base]

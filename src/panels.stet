@@ -2,7 +2,7 @@
 part proofs/panels
 
 import ./blocks { Block }
-import ./words { Chain, Word }
+import ./words { Affix, Word }
 
 pub type WordLimit = Int where it >= 1, "has to be at least 1"
 
@@ -88,7 +88,7 @@ spec fn family_of(list: [Word], base: Text) -> [Word] {
 // Whether two words have the same first `count` suffixes, or the same ones if they have fewer.
 spec fn end_alike(a: Word, b: Word, count: Int) -> Bool {
   every depth in 0..count {
-    a.suffixes.get(depth)?.letters == b.suffixes.get(depth)?.letters
+    a.ending().get(depth)?.letters == b.ending().get(depth)?.letters
   }
 }
 
@@ -140,10 +140,10 @@ fn family_panels(base: Str, family: [Word], max_words: WordLimit) -> List<Panel>
 }
 
 fn alphabetical(word: Word) -> (List<Text>, List<Text>, Text) {
-  (letters_of(word.suffixes), letters_of(word.prefixes), word.spelling)
+  (letters_of(word.ending()), letters_of(word.prefixes), word.spelling)
 }
 
-fn letters_of(chain: Chain) -> List<Text> { chain.map(affix => affix.letters) }
+fn letters_of(chain: [Affix]) -> List<Text> { chain.map(affix => affix.letters) }
 
 // How many suffixes, counting from the base, all these words have in common.
 fn shared_depth(family: [Word]) -> Int {
@@ -151,11 +151,11 @@ fn shared_depth(family: [Word]) -> Int {
   claim every word in family { end_alike(word, family[0], result) }
 
   first = family.first() else return 0
-  for depth, affix in first.suffixes {
-    if family.any(word => word.suffixes.get(depth)?.letters != affix.letters) { return depth }
+  for depth, affix in first.ending() {
+    if family.any(word => word.ending().get(depth)?.letters != affix.letters) { return depth }
   }
 
-  first.suffixes.size
+  first.ending().size
 }
 
 // Divides words by the first suffix in which they differ. Endings that fit in a panel come first,
@@ -166,7 +166,7 @@ fn split(family: [Word], max_words: WordLimit) -> List<List<Word>> {
   claim every word: Word { times_among(result, word) == times(family, word) }
 
   depth = shared_depth(family)
-  by_ending = family.group_by(word => word.suffixes.get(depth)?.letters)
+  by_ending = family.group_by(word => word.ending().get(depth)?.letters)
   endings = by_ending.entry_list()
   proof endings_hold_the_same(family, by_ending, depth)
   prove every word in family { endings.any(ending => ending.value.has(word)) }

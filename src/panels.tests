@@ -48,7 +48,17 @@ test "words that differ only in their prefixes are split evenly" {
     == ["do 1/2: do outdo", "do 2/2: redo undo"]
 }
 
+test "a mark at a word's end doesn't part it from the words with no suffix" {
+  lines: List<Str> = ["fact", "facts = fact -s", "effect = ex- fact", "artifact = arti- fact"]
+  expect divided(lines, 3) == ["fact 1/2: fact artifact effect", "fact 2/2: facts"]
+}
+
 type SmallLimit = Int where 1 <= it <= 9
+
+// A word with a prefix has just the suffixes that were entered.
+fn entered_ending(found: Word) -> List<Text> {
+  letters_of(found.suffixes).filter(letters => letters != "" or found.prefixes.is_empty())
+}
 
 test "each word is in one panel, with all that share an ending that fits" (
   chosen: List<Sample>,
@@ -59,9 +69,9 @@ test "each word is in one panel, with all that share an ending that fits" (
   for found in list {
     [panel] = panels.filter(panel => panel.words.has(found)) else panic("it isn't in one panel")
     for depth in 0..=3 {
-      ending = letters_of(found.suffixes).first_items(depth).map(letters => copy letters)
+      ending = entered_ending(found).first_items(depth).map(letters => copy letters)
       relatives = list.filter(other => {
-        other.base == found.base and letters_of(other.suffixes).first_items(depth) == ending
+        other.base == found.base and entered_ending(other).first_items(depth) == ending
       })
 
       if relatives.size <= max_words { expect relatives.all(other => panel.words.has(other)) }

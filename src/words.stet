@@ -3,8 +3,8 @@ must only panic explicitly
 
 part proofs/words
 
-import ./alignment
-import ./changes { Change, Edit, Join, is_classed_at }
+import ./alignment { Alignment }
+import ./changes { Change, Edit, Join, is_classed_at, is_prefix_classed, letter_at }
 import ./entries { Entry }
 
 // A prefix or a suffix, with the change at its join on the side nearer the base.
@@ -23,19 +23,27 @@ pub type Word {
   claim spell(@prefixes, @base, @suffixes) == @spelling.bytes
 
   // Each change is classed at its own join: on its side of the base, and between its own parts.
-  claim are_classed(@prefixes, @base, @suffixes)
+  claim are_classed(@spelling, @prefixes, @base, @suffixes)
 
 spec fn spell(prefixes: [Affix], base: Text, suffixes: [Affix]) -> [u8]? {
   opaque
-  leading = prefixes.reversed()
-  parts = leading.map(affix => affix.letters) + [base] + suffixes.map(affix => affix.letters)
-  changes.spelled_by(parts, (leading + suffixes).map(affix => affix.change.letters), parts.size)
+  spell_first(prefixes, base, suffixes, prefixes.size + 1 + suffixes.size)
 }
 
-spec fn are_classed(prefixes: [Affix], base: Str, suffixes: [Affix]) -> Bool {
+// What the first `count` parts spell, in reading order.
+spec fn spell_first(prefixes: [Affix], base: Text, suffixes: [Affix], count: Int) -> [u8]? {
+  leading = prefixes.reversed()
+  parts = leading.map(affix => affix.letters) + [base] + suffixes.map(affix => affix.letters)
+  changes.spelled_by(parts, (leading + suffixes).map(affix => affix.change.letters), count)
+}
+
+spec fn are_classed(spelling: Str, prefixes: [Affix], base: Text, suffixes: [Affix]) -> Bool {
   at_prefixes = every depth, affix in prefixes {
     inner: Str = if depth == 0 { base } else { prefixes[depth - 1].letters }
-    is_classed_at(Join { side: :prefix, before: affix.letters, after: inner }, affix.change)
+    join = Join { side: :prefix, before: affix.letters, after: inner }
+    spell_first(prefixes, base, suffixes, prefixes.size - depth) is some(so_far)
+      and so_far.size <= spelling.size
+      and is_prefix_classed(join, letter_at(spelling, so_far.size), affix.change)
   }
 
   at_suffixes = every depth, affix in suffixes {
@@ -50,21 +58,20 @@ pub fn Word.new(entry: Entry) -> Word {
   // The word is the one that was entered, with the same parts in the same places.
   claim result.spelling == entry.spelling and result.base == entry.base
   claim result.prefixes.map(affix => affix.letters) == entry.prefixes.reversed()
-  claim result.suffixes.map(affix => affix.letters)
-    == if entry.prefixes.is_empty() and entry.suffixes.is_empty() and entry.spelling != entry.base {
-      [""]
-    } else {
-      entry.suffixes
-    }
 
-  // A base that changes with no affix, as in "mice = mouse", gets a suffix with no letters, so that
-  // there's a join to mark.
-  is_bare = entry.prefixes.is_empty() and entry.suffixes.is_empty()
-  if is_bare and entry.spelling == entry.base {
+  // A change that's marked at the word's end has a suffix with no letters, so that there's a join.
+  claim result.suffixes.map(affix => affix.letters) == entry.suffixes
+    or (entry.suffixes.is_empty()
+      and result.suffixes is [last]
+      and last.letters == ""
+      and last.change.kind != :plain)
+
+  if entry.prefixes.is_empty() and entry.suffixes.is_empty() and entry.spelling == entry.base {
     return Word { spelling: entry.spelling, prefixes: [], base: entry.base, suffixes: [] }
   }
 
-  parts = if is_bare { entry.parts() + [""] } else { entry.parts() }
+  has_end_join = may_end_in_mark(entry)
+  parts = if has_end_join { entry.parts() + [""] } else { entry.parts() }
   base_at = entry.prefixes.size
   joins = List.filled_by(parts.size - 1, i => Join {
     side: if i < base_at { :prefix } else { :suffix },
@@ -72,21 +79,40 @@ pub fn Word.new(entry: Entry) -> Word {
     after: parts[i + 1],
   })
 
-  edits = alignment.find_edits(parts, joins, entry.spelling)
-  affixes = List.filled_by(joins.size, i => Affix {
-    letters: if i < base_at { parts[i] } else { parts[i + 1] },
-    change: joins[i].classify(edits[i]),
+  Alignment { edits, ends } = alignment.align(parts, joins, entry.spelling)
+  is_end_unused = has_end_join and edits[base_at] == Edit {}
+  count = if is_end_unused { base_at } else { joins.size }
+  affixes = List.filled_by(count, i => if i < base_at {
+    next_letter = letter_at(entry.spelling, ends[i])
+    Affix { letters: parts[i], change: joins[i].classify_prefix(next_letter, edits[i]) }
+  } else {
+    Affix { letters: parts[i + 1], change: joins[i].classify(edits[i]) }
   })
 
   prefixes = affixes[..base_at].reversed()
   suffixes = copy affixes[base_at..]
   prove prefixes.reversed() + suffixes == affixes
-  prove affixes.map(affix => affix.change.letters) == edits
+  prove affixes.map(affix => affix.change.letters) == edits[..count]
   prove prefixes.reversed().map(affix => affix.letters)
       + [entry.base]
       + suffixes.map(affix => affix.letters)
-    == parts
+    == parts[..count + 1]
+  prove every first in 0..=count + 1 {
+    spell_first(prefixes, entry.base, suffixes, first) == changes.spelled_by(parts, edits, first)
+  } by {
+    a_plain_end_adds_nothing(parts, edits, count, first)
+  }
+
+  prove changes.spelled_by(parts, edits, count + 1) == entry.spelling.bytes
   Word { spelling: entry.spelling, prefixes, base: entry.base, suffixes }
+}
+
+// A change inside the base has to follow it if there's no join before it, as in "mice = mouse", or
+// if a known prefix change has that join, as in "effect = ex- fact".
+fn may_end_in_mark(entry: Entry) -> Bool {
+  if not entry.suffixes.is_empty() { return false }
+  prefix = entry.prefixes.last() else return true
+  not changes.find_changed_prefix(prefix, entry.spelling).is_empty()
 }
 
 pub type Role = prefix | base | suffix | added
@@ -135,6 +161,13 @@ pub fn Word.runs(self) -> List<Run> {
   claim letters_in(result) == @spelling.bytes
 
   apply_changes(@prefixes, @base, @suffixes) else never
+}
+
+// The suffixes by which a family is sorted and split. The mark at the end of "effect = ex- fact"
+// isn't one, so that word stays with "artifact". But "mice = mouse" has an ending of its own.
+pub fn Word.ending(self) -> [Affix] {
+  has_only_a_mark = @suffixes is [only] and only.letters.is_empty()
+  if has_only_a_mark and not @prefixes.is_empty() { @suffixes[..0] } else { @suffixes }
 }
 
 pub fn Word.has_exception(self) -> Bool {

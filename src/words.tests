@@ -96,8 +96,11 @@ test "a known prefix change keeps its own mark, and a change inside the next par
     ("EFFECT = EX- FACT", "changed X+>F, exception ACT+>ECT"),
     ("re-sung = re- sing", "added +>-, exception ing+>ung"),
     ("acquaint = ad- cognit", "changed d+>c, exception cognit+>quaint"),
+    ("suggest = sub- jest", "changed b+>g, exception jest+>gest"),
+    ("suggestion = sub- jest -ion", "changed b+>g, exception jest+>gest"),
     ("coeffect = con- ex- fact", "exception n+>, changed x+>f, exception act+>ect"),
-    ("accummodate = ad- con- mode -ate", "changed d+>c, exception on+>um, plain, dropped e+>"),
+    ("uneffect = in- ex- fact", "exception in+>un, changed x+>f, exception act+>ect"),
+    ("accummodate = ad- con- mode -ate", "changed d+>c, exception on+>um, dropped e+>"),
   )
   expect changes_in(line) == expected
 }
@@ -241,12 +244,18 @@ test "one stray letter doesn't turn a word's other changes into exceptions" (reg
 
 type PrefixChoices = List<(u8, u8)> where 1 <= it.size <= 4
 
-// The prefixes change by the patterns, and the base keeps its first letter. The rest of the word
-// has nothing to do with its parts, and nor has the prefix that may come first.
+fn in_capitals(letters: [samples.Letter]) -> Text {
+  text_of(letters).upper_ascii().replace("é", "É")
+}
+
+// The prefixes change by the patterns, to suit a letter that the base may not have been entered
+// with. The rest of the word has nothing to do with its parts. An irregular prefix may come first.
+// That one is in capitals, and only loses letters, so there's no doubt about where it ends.
 test "every known prefix change keeps its own mark, whatever else changes" (
   odd_start: (Letters, Letters)?,
   choices: PrefixChoices,
   base: Part,
+  entered_base: Part?,
   endings: samples.Parts,
   rest: Letters?,
 ) {
@@ -257,12 +266,13 @@ test "every known prefix change keeps its own mark, whatever else changes" (
   }.entry()
 
   var entry = Entry { ..regular, suffixes: endings.map(text_of) }
+  if entered_base is some(other) { entry.base = other.text(stems) }
   first_letter = regular.base.chars.first() else panic("a base has letters")
   entry.spelling = regular.spelling.trim_suffix(regular.base) + "{first_letter}"
   if rest is some(letters) { entry.spelling += text_of(letters) }
-  if odd_start is some((typed, spelled)) {
-    entry.prefixes.insert(0, text_of(typed).upper_ascii().replace("é", "É"))
-    entry.spelling = text_of(spelled) + entry.spelling
+  if odd_start is some((kept, lost)) {
+    entry.prefixes.insert(0, in_capitals(kept + lost))
+    entry.spelling = in_capitals(kept) + entry.spelling
   }
 
   found = Word(entry)

@@ -44,9 +44,9 @@ proof fn families_hold_each_word_once(list: [Word], by_base: Map<Text, List<Word
 }
 
 proof fn endings_hold_the_same(family: [Word], by_ending: Map<Text?, List<Word>>, depth: Int) {
-  require every word in family { by_ending.has(word.suffixes.get(depth)?.letters) }
+  require every word in family { by_ending.has(word.ending().get(depth)?.letters) }
   require every key, group in by_ending {
-    identical(group, family.filter(word => word.suffixes.get(depth)?.letters == key))
+    identical(group, family.filter(word => word.ending().get(depth)?.letters == key))
   }
 
   claim every word: Word {
@@ -54,14 +54,14 @@ proof fn endings_hold_the_same(family: [Word], by_ending: Map<Text?, List<Word>>
   } by {
     sum_by_groups(
       family,
-      other => other.suffixes.get(depth)?.letters,
+      other => other.ending().get(depth)?.letters,
       by_ending,
       other => Int(other == word),
     )
   }
 
   claim by_ending.entry_list().sum(ending => ending.value.size) == family.size by {
-    sum_by_groups(family, other => other.suffixes.get(depth)?.letters, by_ending, _ => 1)
+    sum_by_groups(family, other => other.ending().get(depth)?.letters, by_ending, _ => 1)
   }
 }
 
@@ -115,7 +115,7 @@ proof fn one_ending_is_too_large(
 ) {
   require group.size > max_words, depth >= 0
   require every word in group {
-    end_alike(word, first, depth) and word.suffixes.size <= depth
+    end_alike(word, first, depth) and word.ending().size <= depth
   }
 
   claim keeps_together(shares, group, max_words)
@@ -124,7 +124,7 @@ proof fn one_ending_is_too_large(
 proof fn relatives_share_the_suffix(family: [Word], word: Word, depth: Int, count: Int) {
   require 0 <= depth < count
   claim relatives(family, word, count) == relatives(
-    family.filter(other => other.suffixes.get(depth)?.letters == word.suffixes.get(depth)?.letters),
+    family.filter(other => other.ending().get(depth)?.letters == word.ending().get(depth)?.letters),
     word,
     count,
   )
@@ -148,7 +148,7 @@ proof fn groups_keep_together(
   }
 
   require every ending in endings {
-    ending.value == family.filter(word => word.suffixes.get(depth)?.letters == ending.key)
+    ending.value == family.filter(word => word.ending().get(depth)?.letters == ending.key)
       and keeps_together(shares, ending.value, max_words)
   }
 
@@ -189,7 +189,7 @@ proof fn endings_keep_together(
   }
 
   require every ending in endings {
-    ending.value == family.filter(word => word.suffixes.get(depth)?.letters == ending.key)
+    ending.value == family.filter(word => word.ending().get(depth)?.letters == ending.key)
       and (small.has(ending.value) or keeps_together(large, ending.value, max_words))
   }
 
