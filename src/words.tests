@@ -118,6 +118,15 @@ test "a change stays before its part where the word shows no known prefix change
   expect changes_in(line) == expected
 }
 
+test "a part that keeps its first letter has one exception, which follows it" {
+  (line, expected) = each(
+    ("pronunciation = pro- nounce -ate -ion", "plain, exception ounce+>unci, dropped e+>"),
+    ("enunciate = ex- nounce -ate", "exception x+>, exception ounce+>unci"),
+    ("extinction = ex- stingue -ion", "exception +s>, exception gue+>ct"),
+  )
+  expect changes_in(line) == expected
+}
+
 test "the spelling is divided by where its letters came from" {
   expect word("unhappiness = un- happy -ness").runs().map(run => "{run.role.name} {run.letters}")
     == ["prefix un", "base happ", "added i", "suffix ness"]
