@@ -309,6 +309,15 @@ fn next_letters(edit unused: List<Char>, count: Int) -> Text {
   unused.split_off(unused.size - count).map(letter => "{letter}").join("")
 }
 
+fn entry_of(spelling: Str, parts: [Text], base_at: Int) -> Entry {
+  Entry {
+    spelling,
+    prefixes: copy parts[..base_at],
+    base: parts[base_at],
+    suffixes: copy parts[base_at + 1..],
+  }
+}
+
 // No letter is used twice, so there's no doubt about which part or which join it belongs to.
 test "each change is found at the join where it was made" (
   first_kept: KeptCount,
@@ -332,13 +341,32 @@ test "each change is found at the join where it was made" (
     made.push(letters)
   }
 
-  base_at = Int(prefix_count) % parts.size
-  found = Word(Entry {
-    spelling,
-    prefixes: copy parts[..base_at],
-    base: parts[base_at],
-    suffixes: copy parts[base_at + 1..],
-  })
-
+  found = Word(entry_of(spelling, parts, Int(prefix_count) % parts.size))
   expect (found.prefixes.reversed() + found.suffixes).map(affix => affix.change.letters) == made
+}
+
+// A part's first letter is a capital that's nowhere else, so it's plain whether the word keeps it.
+// The letters after it are `typed` in the part, and `spelled` in the word.
+data Reworked { typed: Letters, spelled: Letters }
+
+type ReworkedParts = List<Reworked> where 3 <= it.size <= 5
+
+test "no part that keeps its first letter is named in two exceptions" (
+  plans: ReworkedParts,
+  prefix_count: u8,
+) {
+  var parts = List<Text>(), spelling = ""
+  for at, plan in plans {
+    first_letter = "ABCDF"[at..at + 1]
+    parts.push(first_letter + text_of(plan.typed))
+    spelling += first_letter + text_of(plan.spelled)
+  }
+
+  found = Word(entry_of(spelling, parts, Int(prefix_count) % parts.size))
+  marks = (found.prefixes.reversed() + found.suffixes).map(affix => affix.change)
+  for at in 1..marks.size {
+    is_named_before = marks[at - 1].letters.cut_after != ""
+    is_named_after = marks[at].kind == :exception and marks[at].letters.cut_before != ""
+    expect not (is_named_before and is_named_after)
+  }
 }
