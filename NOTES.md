@@ -45,6 +45,8 @@
   gives the word with all its missed changes made, even if the word is listed twice. A new letter
   takes the case of its part's last letter.
 - Exceptions touch as few letters as they can, even if that takes a mark at each end of a part.
+  But a part that keeps its first letter is rewritten by one exception at most. An exception between
+  two equal parts still shows both, to say which of them changes.
 - A word shows a known prefix change if it has the changed prefix and then a letter that the change
   suits, or the prefix and then a hyphen. So "suggest" shows b → g even as `sub- jest`, and
   `aspect = ad- spect` doesn't show d → s.

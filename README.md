@@ -70,6 +70,8 @@ each panel, before it's drawn. They don't say how long a run takes, or that it h
   words with no letter twice.
 - That a known prefix change keeps its own mark. That's tried on generated words with up to four
   such prefixes, whose other letters have nothing to do with their parts.
+- That a part which keeps its first letter is rewritten by one exception at most. That's tried on
+  examples, and on generated words with no other letter twice.
 - The order of words and panels. That endings which fit in a panel share as few panels as that order
   allows, and that two such panels are as even as they can be, is tried on small families.
 - The picture. A separate reader follows every line of the SVG, applies the marks as they're worded,

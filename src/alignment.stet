@@ -9,7 +9,7 @@ must only panic explicitly
 
 part proofs/alignment
 
-import ./changes { Edit, Join }
+import ./changes { Edit, Join, Kind }
 
 // Costs are compared by their first field, and each later one only breaks a tie.
 data Cost {
@@ -81,7 +81,11 @@ pub fn align(parts: [Text], joins: [Join], spelling: Str) -> Alignment {
 
     pin_count = pins.size
     kinds = List.filled_by(joins.size, i => joins[i].classify(edits[i]).kind)
-    if kinds.has(:exception) { pin_changed_prefixes(edit pins, joins, kept, spelling) }
+    if kinds.has(:exception) {
+      pin_changed_prefixes(edit pins, joins, kept, spelling)
+      if pins.size == pin_count { pin_first_letters(edit pins, parts, kinds, kept, spelling) }
+    }
+
     if pins.size == pin_count {
       return Alignment { edits, ends: kept[1..].map(next => next.spelled_start) }
     }
@@ -119,6 +123,29 @@ fn pin_changed_prefixes(edit pins: Pins, joins: [Join], kept: [Kept], spelling: 
 fn end_of(letters: Str, spelling: Str, start: Int) -> Int? {
   rest = try spelling.bytes.slice(start, spelling.size)
   if rest.starts_with(letters) { start + letters.size } else { none }
+}
+
+// Two exceptions that each rewrite one end of a part would disagree, as "nounce → nunce" and
+// "nounce → nounci" do. If the first of them leaves the part's first letter in the word, that's
+// pinned, and the exception after the part takes both changes.
+fn pin_first_letters(edit pins: Pins, parts: [Text], kinds: [Kind], kept: [Kept], spelling: Str) {
+  proved require kept.size == parts.size,
+    kinds.size == parts.size - 1,
+    are_kept(kept, parts, spelling)
+
+  for at in 1..kinds.size {
+    Kept { start, end, spelled_start, .. } = kept[at]
+    is_named_twice = start > 0 and end < parts[at].size and kinds[at] == :exception
+    if not is_named_twice or pins.has(at) { continue }
+
+    first_letter = parts[at].chars.first()
+    for place in kept[at - 1].spelled_end..=spelled_start {
+      if spelling.slice(place, spelling.size)?.chars.first() == first_letter {
+        pins[at] = place
+        break
+      }
+    }
+  }
 }
 
 fn misses_pin(from: Place, to: Place, pins: Pins) -> Bool {

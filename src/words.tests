@@ -122,9 +122,13 @@ test "a part that keeps its first letter has one exception, which follows it" {
   (line, expected) = each(
     ("pronunciation = pro- nounce -ate -ion", "plain, exception ounce+>unci, dropped e+>"),
     ("enunciate = ex- nounce -ate", "exception x+>, exception ounce+>unci"),
-    ("extinction = ex- stingue -ion", "exception +s>, exception gue+>ct"),
   )
   expect changes_in(line) == expected
+}
+
+test "a part that loses its first letter may still have an exception at each end" {
+  expect changes_in("extinction = ex- stingue -ion") == "exception +s>, exception gue+>ct"
+  expect changes_in("excision = ex- scind -ion") == "exception +s>, exception nd+>s"
 }
 
 test "the spelling is divided by where its letters came from" {
@@ -345,21 +349,28 @@ test "each change is found at the join where it was made" (
   expect (found.prefixes.reversed() + found.suffixes).map(affix => affix.change.letters) == made
 }
 
-// A part's first letter is a capital that's nowhere else, so it's plain whether the word keeps it.
-// The letters after it are `typed` in the part, and `spelled` in the word.
-data Reworked { typed: Letters, spelled: Letters }
+// After its first letter, a part loses, gains and keeps some letters, twice over.
+data Rework { lost: Few, gained: Few, kept: Few }
 
-type ReworkedParts = List<Reworked> where 3 <= it.size <= 5
+type ReworkedParts = List<(Rework, Rework)> where 3 <= it.size <= 5
 
+// No letter is used twice, so there's no doubt that each part keeps its first.
 test "no part that keeps its first letter is named in two exceptions" (
   plans: ReworkedParts,
   prefix_count: u8,
 ) {
+  var unused = List.filled_by(100, i => Char.of(u32(0x410 + i)) else panic("these are Cyrillic"))
   var parts = List<Text>(), spelling = ""
-  for at, plan in plans {
-    first_letter = "ABCDF"[at..at + 1]
-    parts.push(first_letter + text_of(plan.typed))
-    spelling += first_letter + text_of(plan.spelled)
+  for (inside, at_end) in plans {
+    var part = next_letters(edit unused, 1)
+    spelling += part
+    for rework in [inside, at_end] {
+      kept = next_letters(edit unused, rework.kept)
+      part += next_letters(edit unused, rework.lost) + kept
+      spelling += next_letters(edit unused, rework.gained) + kept
+    }
+
+    parts.push(part)
   }
 
   found = Word(entry_of(spelling, parts, Int(prefix_count) % parts.size))
