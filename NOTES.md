@@ -44,6 +44,8 @@
 - A word with no exception gets a warning if it misses a usual change, as "hopeing" does. One line
   gives the word with all its missed changes made, even if the word is listed twice. A new letter
   takes the case of its part's last letter.
+- For those warnings, an accented letter is neither a vowel nor a consonant, and each part is judged
+  by its own letters. So `luckyly = luck -y -ly` gets none.
 - Exceptions touch as few letters as they can, even if that takes a mark at each end of a part.
   But a part that keeps its first letter is rewritten by one exception at most. An exception between
   two equal parts still shows both, to say which of them changes.

@@ -43,6 +43,23 @@ Any other change gets a dashed mark that says "exception", such as mit → miss.
 those words as it runs, since a typing mistake looks the same. A known prefix change keeps its own
 mark, so `effect = ex- fact` has x → f before its base, and the exception fact → fect after it.
 
+## Missed changes
+A word with no exception gets a warning if one of the joins below has no mark. It's still drawn as
+typed, and the exit code is 0.
+
+    word-panels: check 'hopeing': the usual pattern gives 'hoping'
+
+| Before the join | After it | Example |
+|-|-|-|
+| a part that ends in a consonant and e, and has another vowel | -able (but not after ce or ge), -ed, -er, -est, -ing, -ion or -y | hoping |
+| a part that ends in a consonant and y | a suffix that begins with a letter other than i | tries |
+| a base with one vowel, followed only by a consonant that can double | -ed, -er, -est or -ing | quitting |
+| a part that ends in s, x, z, ch or sh | -s | boxes |
+| the prefix in- | b, l, m, p or r | immovable |
+
+The vowels here are a, e, i, o, u (except after q) and y (except at a part's start). The rule is a
+guess: it names "ageing" and "input", which are right, and misses "openning", which is wrong.
+
 ## How far it's checked
 The proofs begin once a line has been read as a word and its parts. They end at the arrangement of
 each panel, before it's drawn. They don't say how long a run takes, or that it has enough memory.
@@ -72,6 +89,9 @@ each panel, before it's drawn. They don't say how long a run takes, or that it h
   such prefixes, whose other letters have nothing to do with their parts.
 - That a part which keeps its first letter is rewritten by one exception at most. That's tried on
   examples, and on generated words with no other letter twice.
+- The warnings. Each rule is tried with every letter in the places that it looks at, and in
+  capitals. On generated words, the suggested spelling gets no exception and no second warning. The
+  picture and the exit code are checked for words that get one.
 - The order of words and panels. That endings which fit in a panel share as few panels as that order
   allows, and that two such panels are as even as they can be, is tried on small families.
 - The picture. A separate reader follows every line of the SVG, applies the marks as they're worded,
@@ -83,7 +103,7 @@ each panel, before it's drawn. They don't say how long a run takes, or that it h
   script checks that output which is lost to a full disk gives exit code 3.
 
 **Not checked**
-- Whether a word is spelled correctly, or its parts are the true ones. A misspelling that needs no
-  change, or fits a pattern, gets no warning, as with "hopeing" and "openning".
+- Whether a word is spelled correctly, or its parts are the true ones. A misspelling that fits a
+  pattern, or misses a change outside the five rules above, gets no warning.
 - The width of other letters, or of any text in Verdana. The estimates are meant to be generous, but
   a few letters, such as Щ, are wider.

@@ -198,7 +198,7 @@ fn suffix_patterns(stem: Str, suffix: Str) -> List<Change> {
 }
 
 // A last consonant can double after a single vowel. So can an l after two, as in British "fuelled".
-fn can_double(stem: Str) -> Bool {
+pub fn can_double(stem: Str) -> Bool {
   [.., vowel, consonant] = stem.bytes else return false
   if not "aeiouy".has(vowel) or not "bcdfgklmnprstvz".has(consonant) { return false }
   consonant == 'l' or not ends_with_vowel(stem[..stem.size - 2])

@@ -4,6 +4,7 @@ import io
 import ./entries
 import ./folder
 import ./layout
+import ./missed
 import ./panels { Panel, WordLimit }
 import ./svg
 import ./words { Word }
@@ -50,6 +51,7 @@ fn run(options: Options) {
 
   list = parse_list(input)
   mention_exceptions(list)
+  mention_missed_changes(list)
   all_panels = panels.make_panels(list, options.max_words)
   write_panels(all_panels, options.out) catch e { fail Failure.write_failed("{e}") }
 }
@@ -71,6 +73,15 @@ fn mention_exceptions(list: [Word]) {
     if word.has_exception() {
       tell("'{word.spelling}' fits no known pattern, so it's marked as an exception")
     }
+  }
+}
+
+fn mention_missed_changes(list: [Word]) {
+  var told = Set<Text>()
+  for word in list {
+    usual = missed.usual_spelling(word) else continue
+    message = "check '{word.spelling}': the usual pattern gives '{usual}'"
+    if told.add(message) { tell(message) }
   }
 }
 

@@ -50,6 +50,35 @@ test "an exception is pointed out, in case it's a typing mistake" with scenarios
   })
 }
 
+test "a missed change is pointed out once, and the word is drawn as typed" with scenarios {
+  with_tool(() => {
+    outcome = run_command("", input: "hope\nhopeing = hope -ing\nhopeing = hope -ing\n")
+    expect outcome.exit_code == 0
+    expect outcome.stderr == "word-panels: check 'hopeing': the usual pattern gives 'hoping'\n"
+    expect paths_in([outcome.stdout]) == [("hope = hope", false), ("hopeing = hope -ing", false)]
+  })
+}
+
+test "a word with a missed change is still saved" with scenarios {
+  (input, names, typed, usual) = each(
+    ("hope\nhopeing = hope -ing\n", "hope-1.svg\n", "hopeing", "hoping"),
+    ("inmoveable = in- move -able\n", "move-1.svg\n", "inmoveable", "immovable"),
+    (
+      "quiting = quit -ing\nnoticeable = notice -able\n",
+      "quit-1.svg\nnotice-1.svg\n",
+      "quiting",
+      "quitting",
+    ),
+    ("TRYS = TRY -S\n", "try-1.svg\n", "TRYS", "TRIES"),
+  )
+  with_tool(() => {
+    expect run_command("--out panels", input: input) == CommandResult {
+      stdout: names,
+      stderr: "word-panels: check '{typed}': the usual pattern gives '{usual}'\n",
+    }
+  })
+}
+
 test "--max-words decides when a family is split" with scenarios {
   with_tool(() => {
     expect run_command("words.txt").stdout.count("<desc>") == 1
@@ -111,12 +140,19 @@ test "the printed sheet and the saved files both read back as the list that was 
   expected = Set.of(chosen)
     .map(sample => (sample.line().words().list().join(" "), sample.ending.is_exception))
     .sorted()
-  warnings = chosen
+  exceptions = chosen
     .filter(sample => sample.ending.is_exception)
     .map(
       sample => "word-panels: '{sample.spelling()}' fits no known pattern, so it's marked as an exception\n"
     )
     .join("")
+  missed_changes = Set.of(chosen)
+    .filter(sample => sample.ending == :poseing)
+    .map(sample => {
+      "word-panels: check '{sample.spelling()}': the usual pattern gives '{sample.start.letters}posing'\n"
+    })
+    .join("")
+  warnings = exceptions + missed_changes
 
   with_tool(() => {
     printed = run_command("--max-words {max_words}", input: input)

@@ -20,3 +20,10 @@ expect_loss_to_be_reported words.txt
 expect_loss_to_be_reported many.txt
 expect_loss_to_be_reported many.txt --out many
 expect_loss_to_be_reported --help
+
+# A warning that's lost changes neither the panel nor the exit code.
+echo 'hopeing = hope -ing' > missed.txt
+"$PROGRAM" missed.txt > told.svg 2> err
+grep -q hoping err
+"$PROGRAM" missed.txt > untold.svg 2> /dev/full
+cmp told.svg untold.svg
