@@ -19,11 +19,13 @@ read, and 3 if the panels or any other output can't be written.
 
 ## The word list
 Each line is a word, `=`, and its parts. A prefix ends with a hyphen, a suffix begins with one, and
-the base has none. Write each part in full, as it is before any change. A `#` after a space, or at
+the base does neither. It may hold single hyphens inside it if the word has one too, but then the
+line needs its `=`. Write each part in full, as it is before any change. A `#` after a space, or at
 the start of a line, begins a comment.
 
     hope
     unhopeful = un- hope -ful
+    x-ray = x-ray
     immutability = in- + mute + -able + -ity    # plus signs or commas are optional
 
 ## Known patterns

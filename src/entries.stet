@@ -2,7 +2,7 @@
 // hyphens on the prefixes and suffixes as in a dictionary: `unhopeful = un- hope -ful`.
 import unicode
 
-// Both lists are in reading order, and their parts have no hyphens.
+// Both lists are in reading order, and their parts have no hyphens. Only the base may hold some.
 pub data Entry { spelling: Text, prefixes: List<Text>, base: Text, suffixes: List<Text> }
 
 pub type Mistake =
@@ -10,6 +10,7 @@ pub type Mistake =
   | not_one_word
   | bad_character(Char)
   | stray_hyphen(Text)
+  | hyphen_in_lone_word(Text)
   | no_base
   | two_bases(Text, Text)
   | prefix_after_base(Text)
@@ -23,6 +24,8 @@ pub fn Mistake.message(self) -> Text {
     :not_one_word => "put one word before the =, {example}"
     :bad_character(c) => "a word can't contain {describe(c)}"
     :stray_hyphen(part) => "'{part}' isn't one part. Put spaces between the parts, {example}"
+    :hyphen_in_lone_word(word) =>
+      "{Mistake.stray_hyphen(word).message()}. If it's all one base, write: {word} = {word}"
     :no_base => "one part has to be the base, with no hyphen, {example}"
     :two_bases(first, second) =>
       "'{first}' and '{second}' can't both be the base. Give one a hyphen, {example}"
@@ -57,7 +60,8 @@ pub fn parse_line(line: Str) -> Entry? {
 
   check_characters(spelling)
 
-  // A word that stands alone is its own base.
+  // A word that stands alone is its own base. But one with a hyphen may be several parts.
+  if after is none and is_hyphenated_base(spelling) { fail Mistake.hyphen_in_lone_word(spelling) }
   parse_parts(spelling, after else spelling)
 }
 
@@ -74,7 +78,10 @@ fn parse_parts(spelling: Str, text: Str) -> Entry {
     if part.is_empty() { continue }
     check_characters(part)
     letters = part.trim_prefix("-").trim_suffix("-")
-    if letters.is_empty() or letters.has('-') { fail Mistake.stray_hyphen(part) }
+    may_have_hyphens = spelling.has('-') and is_hyphenated_base(part)
+    if letters.is_empty() or (letters.has('-') and not may_have_hyphens) {
+      fail Mistake.stray_hyphen(part)
+    }
 
     // A connecting vowel, such as -o-, has both hyphens and may be on either side.
     can_be_prefix = part.ends_with("-")
@@ -99,6 +106,11 @@ fn parse_parts(spelling: Str, text: Str) -> Entry {
   }
 
   Entry { spelling, prefixes, base: base else fail Mistake.no_base, suffixes }
+}
+
+// Whether it has single hyphens inside it, and none at either end, as "x-ray" does.
+fn is_hyphenated_base(part: Str) -> Bool {
+  part.has('-') and part.split('-').all(piece => not piece.is_empty())
 }
 
 fn check_characters(text: Str) {

@@ -42,6 +42,20 @@ test "each mistake is named" {
   expect parse_line("undo = -un do") fails :suffix_before_base("-un")
 }
 
+test "a base may hold single hyphens if the word holds one too" {
+  expect parse_line(each("x-rays = x-ray -s", "x–rays = x–ray –s"))
+    == Entry { spelling: "x-rays", prefixes: [], base: "x-ray", suffixes: ["s"] }
+  expect parse_line("ex-son-in-law = ex- son-in-law")?.base == "son-in-law"
+  expect parse_line("xrays = x-ray -s") fails :stray_hyphen("x-ray")
+  expect parse_line(each("x--ray = x--ray", "x--ray")) fails :stray_hyphen("x--ray")
+  expect parse_line("x-ray") fails :hyphen_in_lone_word("x-ray")
+}
+
+test "a prefix or a suffix may not hold a hyphen" {
+  expect parse_line("x-rayer = x-ray- er") fails :stray_hyphen("x-ray-")
+  expect parse_line("son-in-law = son -in-law") fails :stray_hyphen("-in-law")
+}
+
 test "a hidden character is named by its number" {
   expect Mistake.bad_character('\u{200b}').message()
     == "a word can't contain the hidden character U+200b"

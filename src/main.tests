@@ -192,6 +192,26 @@ test "each kind of mistake says how to mend the line" with scenarios {
   })
 }
 
+test "a base with a hyphen is one tile, and names its file" with scenarios {
+  with_tool(() => {
+    input = "x-ray = x-ray\nx-rays = x-ray -s\nwell-being = well-being\n"
+    expect run_command("--out panels", input: input)
+      == CommandResult { stdout: "x-ray-1.svg\nwell-being-1.svg\n" }
+    file = scenarios.read_file("panels/x-ray-1.svg") else panic("the panel is missing")
+    expect paths_in([file]) == [("x-ray = x-ray", false), ("x-rays = x-ray -s", false)]
+  })
+}
+
+test "hyphens that may hide a word's parts are still a mistake" with scenarios {
+  with_tool(() => {
+    advice = "isn't one part. Put spaces between the parts, as in: unhopeful = un- hope -ful"
+    expect run_command("--out panels", input: "x-rays = x-ray -s\nunhopeful = un-hope-ful\n")
+      == failure(1, ["line 2: 'un-hope-ful' {advice}"])
+    expect run_command("--out panels", input: "x-ray\n")
+      == failure(1, ["line 1: 'x-ray' {advice}. If it's all one base, write: x-ray = x-ray"])
+  })
+}
+
 test "a comment ends with its line, in a list that was saved with carriage returns" with scenarios {
   with_tool(() => {
     outcome = run_command("", input: "hope  # the base\rhoping = hope -ing\r")
