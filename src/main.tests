@@ -50,6 +50,31 @@ test "an exception is pointed out, in case it's a typing mistake" with scenarios
   })
 }
 
+test "the saved panels keep known changes out of their exceptions" with scenarios {
+  with_tool(() => {
+    lines: List<Str> = [
+      "effect = ex- fact",
+      "accept = ad- capt",
+      "illiterate = in- letter -ate",
+      "pronunciation = pro- nounce -ate -ion",
+    ]
+    outcome = run_command("--out panels", input: lines.join("\n"))
+    expect outcome.exit_code == 0 and outcome.stderr.count("marked as an exception") == 4
+    expect outcome.stdout == "fact-1.svg\ncapt-1.svg\nletter-1.svg\nnounce-1.svg\n"
+    labels = outcome.stdout.lines().flat_map(name => {
+      file = scenarios.read_file("panels/{name}") else panic("{name} is missing")
+      reader.pictures(file)[0].labels()
+    })
+
+    expect labels == [
+      "ex, x → f, fact, [fact → fect]",
+      "ad, d → c, capt, [capt → cept]",
+      "in, n → l, letter, [letter → liter], ate",
+      "pro, nounce, [nounce → nunci], ate, drop e, ion",
+    ]
+  })
+}
+
 test "a missed change is pointed out once, and the word is drawn as typed" with scenarios {
   with_tool(() => {
     outcome = run_command("", input: "hope\nhopeing = hope -ing\nhopeing = hope -ing\n")

@@ -197,6 +197,17 @@ pub fn Picture.finished_words(self) -> List<Text> {
   @writings.filter(writing => writing.class == "word").map(writing => text_of(writing.spans))
 }
 
+// The tiles and marks along each path, with an exception's label in brackets.
+pub fn Picture.labels(self) -> List<Text> {
+  @routes().map(
+    route => route.areas
+      .map(area => {
+        if area.class == "exception" { "[{text_of(area.spans)}]" } else { text_of(area.spans) }
+      })
+      .join(", ")
+  )
+}
+
 pub fn Picture.readings(self) -> List<Reading> {
   @routes().map(route => Reading {
     spelling: spell(route.areas),

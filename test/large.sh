@@ -28,3 +28,13 @@ test "$(count_paths sheet.svg)" = 9
 awk 'BEGIN { for (i = 0; i < 250; i++) { w = w "abcd"; p = p "bd" }; print w " = " p " -" p }' > long.txt
 "$PROGRAM" long.txt > sheet.svg 2> err
 grep -q exception sheet.svg
+
+# Many prefixes that each change by a pattern, before a base that changes inside.
+awk 'BEGIN { for (i = 0; i < 200; i++) { w = w "re-"; p = p "re- " }; print w "sung = " p "sing" }' > chain.txt
+"$PROGRAM" chain.txt > sheet.svg 2> err
+test "$(grep -c '>hyphen<' sheet.svg)" = 200
+
+# Many words with a missed change.
+awk 'BEGIN { for (i = 0; i < 20000; i++) print i "hopeing = " i "hope -ing" }' > missed.txt
+"$PROGRAM" missed.txt > sheet.svg 2> err
+test "$(grep -c "hoping'" err)" = 20000
