@@ -14,7 +14,7 @@ import ./changes { Edit, Join, Kind }
 // Costs are compared by their first field, and each later one only breaks a tie.
 data Cost {
   // A pin is a cost and not a wall, so there's always a walk.
-  missed_pins: Int = 0,
+  broken_pins: Int = 0,
 
   // The bytes that exceptions cut or add. As this comes before the counts, a regular word gets no
   // exception, and changes at two joins aren't run together to save a mark.
@@ -30,7 +30,7 @@ Cost is Ordered
 
 fn Cost.plus(self, other: Cost) -> Cost? {
   Cost {
-    missed_pins: try @missed_pins.checked_add(other.missed_pins),
+    broken_pins: try @broken_pins.checked_add(other.broken_pins),
     touched: try @touched.checked_add(other.touched),
     exceptions: try @exceptions.checked_add(other.exceptions),
     cut_after: try @cut_after.checked_add(other.cut_after),
@@ -148,10 +148,15 @@ fn pin_first_letters(edit pins: Pins, parts: [Text], kinds: [Kind], kept: [Kept]
   }
 }
 
-fn misses_pin(from: Place, to: Place, pins: Pins) -> Bool {
-  to.part != from.part
-    and pins.get(to.part) is some(spelled)
-    and to != Place { part: to.part, offset: 0, spelled }
+fn breaks_pin(from: Place, to: Place, parts: [Text], pins: Pins) -> Bool {
+  if to.part != from.part {
+    return pins.get(to.part) is some(spelled) and to != Place { part: to.part, offset: 0, spelled }
+  }
+
+  // An empty part stands for the word's end. A change only goes there if it can't go before its
+  // part, which is so for the first part, and for one that's pinned.
+  opens_exception = from.offset is not none and to.offset is none
+  opens_exception and parts.get(to.part + 1) == some("") and to.part > 0 and not pins.has(to.part)
 }
 
 // Dijkstra's algorithm. The graph is never built, since a regular word visits very little of it.
@@ -189,8 +194,8 @@ fn cheapest_walk(parts: [Text], joins: [Join], spelling: Str, pins: Pins) -> Lis
         or (any move in onward[at..] { progress(move.1, parts, spelling) > furthest })
 
       if not came_from.has(to) {
-        missed_pins = Int(misses_pin(step.to, to, pins))
-        total = step.cost.plus(Cost { ..cost, missed_pins })
+        broken_pins = Int(breaks_pin(step.to, to, parts, pins))
+        total = step.cost.plus(Cost { ..cost, broken_pins })
           else panic("no word is long enough to cost this much")
         queue.push(Step { cost: total, from: step.to, to }, is_cheaper)
       }

@@ -114,6 +114,7 @@ test "a change stays before its part where the word shows no known prefix change
     ("forgotten = for- get -en", "exception +ge>go, doubled +>t"),
     ("unpimp = un- in- pimp", "plain, exception in+>"),
     ("inpimp = in- pimp", "plain"),
+    ("adfacct = ad- fact", "exception +fa>fac"),
   )
   expect changes_in(line) == expected
 }
