@@ -156,7 +156,8 @@ fn breaks_pin(from: Place, to: Place, parts: [Text], pins: Pins) -> Bool {
   // An empty part stands for the word's end. A change only goes there if it can't go before its
   // part, which is so for the first part, and for one that's pinned.
   opens_exception = from.offset is not none and to.offset is none
-  opens_exception and parts.get(to.part + 1) == some("") and to.part > 0 and not pins.has(to.part)
+  is_at_end = to.part == parts.size - 2 and parts.last() == some("")
+  opens_exception and is_at_end and to.part > 0 and not pins.has(to.part)
 }
 
 // Dijkstra's algorithm. The graph is never built, since a regular word visits very little of it.
