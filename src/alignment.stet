@@ -75,8 +75,6 @@ pub fn align(parts: [Text], joins: [Join], spelling: Str) -> Alignment {
     proof gaps_spell(parts, spelling, kept, edits, joins.size)
     prove every at in 0..joins.size {
       changes.spelled_by(parts, edits, at + 1)?.size == kept[at + 1].spelled_start
-    } by {
-      gaps_spell(parts, spelling, kept, edits, at)
     }
 
     pin_count = pins.size

@@ -99,8 +99,6 @@ pub fn Word.new(entry: Entry) -> Word {
     == parts[..count + 1]
   prove every first in 0..=count + 1 {
     spell_first(prefixes, entry.base, suffixes, first) == changes.spelled_by(parts, edits, first)
-  } by {
-    a_plain_end_adds_nothing(parts, edits, count, first)
   }
 
   prove changes.spelled_by(parts, edits, count + 1) == entry.spelling.bytes
