@@ -7,10 +7,10 @@
   README.md lists them.
 - It doesn't say when a family is large. Here that's more than 8 words, unless the user says
   otherwise. A word's "ending" is its suffixes, compared from the base outward.
-- A join has one mark. So a prefix that also changes in some other way has one exception, which
-  takes in what would have been regular: `Impossible = in- possible` has "in → Im", and
-  `co-operate = con- operate` has "con → co-". Likewise a change inside a part takes in the dropped e
-  at its end, as in "cause → cus" for "accusing". Should these have two marks at one join?
+- Should a join be able to have two marks? It has one, which strains rules 4 and 6. A prefix that
+  also changes in some other way has one exception: "in → Im" for `Impossible = in- possible`, and
+  "con → co-" for `co-operate = con- operate`. And a change inside a part takes in a dropped e at its
+  end, as in "cause → cus" for `accusing = ad- cause -ing`.
 
 ## Rules that must always hold
 1. Every word that I entered can be read across exactly one panel.

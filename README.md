@@ -43,7 +43,9 @@ the start of a line, begins a comment.
 
 Any other change gets a dashed mark that says "exception", such as mit → miss. The command lists
 those words as it runs, since a typing mistake looks the same. A known prefix change keeps its own
-mark, so `effect = ex- fact` has x → f before its base, and the exception fact → fect after it.
+mark, so `effect = ex- fact` has x → f before its base, and the exception fact → fect after it. But a
+join has only one mark, so a prefix that also changes in some other way has one exception, as in
+`Impossible = in- possible`.
 
 ## Missed changes
 A word with no exception gets a warning if one of the joins below has no mark. It's still drawn as
@@ -77,7 +79,8 @@ each panel, before it's drawn. They don't say how long a run takes, or that it h
   next letter. The patterns themselves, and the choice of join, are only tested.
 - No panel is empty or has too many words. A family that fits in one panel isn't split, and nor are
   the words in it that share an ending, if they fit. Endings are compared from the base outward, so
-  "hopefully" goes with "hopeful", and not with "hopelessly".
+  "hopefully" goes with "hopeful", and not with "hopelessly". That a mark at the end of "effect"
+  isn't an ending is only tested.
 
 **Only tested**
 - Reading the list, and reporting its mistakes.
@@ -91,8 +94,8 @@ each panel, before it's drawn. They don't say how long a run takes, or that it h
   such prefixes, whose other letters have nothing to do with their parts.
 - That a part which keeps its first letter is rewritten by one exception at most. That's tried on
   examples, and on generated words with no other letter twice.
-- The warnings. Each rule is tried with every letter in the places that it looks at, and in
-  capitals. On generated words, the suggested spelling gets no exception and no second warning. The
+- The warnings. Each rule has examples, in capitals too, and is tried with all of a to z at its
+  join. On generated words, the suggested spelling gets no exception and no second warning. The
   picture and the exit code are checked for words that get one.
 - The order of words and panels. That endings which fit in a panel share as few panels as that order
   allows, and that two such panels are as even as they can be, is tried on small families.
