@@ -7,20 +7,28 @@
   README.md lists them.
 - It doesn't say when a family is large. Here that's more than 8 words, unless the user says
   otherwise. A word's "ending" is its suffixes, compared from the base outward.
-- Should a join be able to have two marks? It has one, which strains rules 4 and 6. A prefix that
-  also changes in some other way has one exception: "in → Im" for `Impossible = in- possible`, and
-  "con → co-" for `co-operate = con- operate`. And a change inside a part takes in a dropped e at its
-  end, as in "cause → cus" for `accusing = ad- cause -ing`.
+- Does a practice page's fixed wording give a word away? With `exception = except -ion` on the page,
+  another word's mark still says "exception", as the workbook's ticket asks. The instruction, the
+  page's number and a title's "(2 of 4)" stay too. Here they don't count against rule 9.
 
 ## Rules that must always hold
-1. Every word that I entered can be read across exactly one panel.
+1. Every word that I entered can be read across exactly one panel. In a workbook, that's on exactly
+   one answer page.
 2. Whichever path I follow across a panel, it spells a word that I entered.
 3. If I apply the marked changes to the parts, I get the word's exact spelling.
-4. A change that fits no known pattern is labeled as an exception, and a regular one isn't.
+4. A change that fits no known pattern is labeled as an exception, and a regular one isn't, within
+   the limit in rule 6.
 5. A panel is never crowded: a large family is split, and words that share an ending stay together
-   if they fit in one panel.
-6. A known prefix change is never shown as an exception, or as part of one.
+   if they fit in one panel. To fit is to suit both `--max-words` and the paper, if there is one.
+6. A known prefix change is never shown as an exception, or as part of one, unless the prefix also
+   changes in some other way. A join has only one mark, so that's one exception: "in → Im" for
+   `Impossible = in- possible`, and "con → co-" for `co-operate = con- operate`. In the same way, a
+   change inside a part takes in a dropped e at its end: "cause → cus" for
+   `accusing = ad- cause -ing`.
 7. A warning never changes a panel or the exit code.
+8. No panel on a page is cut, overlaps another or enters a margin.
+9. A practice page never gives away one of its finished words, even in hidden text or to a screen
+   reader, unless that word is itself a part.
 
 ## Other rules that a user would notice
 - Every mistake in a list is reported with its line, and then nothing is drawn. A list with no words
@@ -57,3 +65,11 @@
 - For sorting and splitting, "effect" has no ending, though it ends in a mark. "mice" has its own.
 - `--out` makes the folder, replaces files of the same name and prints the names. It removes
   nothing, and points out any other SVG files there. A file is named for its base, in lower case.
+- A word that's too wide for the paper by itself has its own panel, after those of the words beside
+  it that fit. It's named once for each panel that's shrunk, with or without `--practice`.
+- On a page, the rules between a panel's blocks run from one of its margins to the other.
+- A practice page gives a word away if it shows the whole word, with the same capitals, and none of
+  that page's tiles is that word. So an exception with no arrow, such as "add went", says only
+  "exception" if "went" is to be written there. And the heading "prefix" is left off a page that asks
+  for `prefix = pre- fix`.
+- A screen reader is told only the base of a practice panel, and not its list of words.
