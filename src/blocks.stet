@@ -14,6 +14,8 @@ pub fn Block.reads(self, word: Word) -> Bool {
 // The two sides stand next to each other, and each chain has a row.
 pub fn Block.row_count(self) -> Int { max(@prefixes.size, @suffixes.size) }
 
+pub fn Block.word_count(self) -> Int { @prefixes.size * @suffixes.size }
+
 pub spec fn has_every_word(blocks: [Block], list: [Word]) -> Bool {
   every word in list {
     any block in blocks {

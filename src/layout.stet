@@ -3,9 +3,11 @@
 // The base is in the middle, with a wing of prefixes to its left and one of suffixes to its right.
 // Each chain of affixes has a row, and an affix that several rows share is one tall tile. Every
 // link is horizontal, so no two cross. The finished words are on the far right.
+import ./blocks { Block }
 import ./changes { Side }
 import ./marks { Mark }
 import ./panels { Panel }
+import ./paper { Paper }
 import ./svg { Drawing, Fill, Rect, Shape, Span }
 import ./words { Chain, Word }
 
@@ -171,21 +173,45 @@ fn Wing.shapes(self, base: Str, chains: [Chain], top: Int, height: Int) -> List<
   shapes
 }
 
-pub fn draw(panel: Panel) -> Drawing {
-  prefix_columns = measure_columns(:prefix, panel.base, panel.words.map(word => word.prefixes))
-  suffix_columns = measure_columns(:suffix, panel.base, panel.words.map(word => word.suffixes))
-  base_width = tile_width(panel.base)
+// Where things go across a panel. `width` is what they need, with the margins but not the title.
+data Plan { left: Wing, right: Wing, words_x: Int, width: Int }
+
+fn plan(base: Str, list: [Word]) -> Plan {
+  prefix_columns = measure_columns(:prefix, base, list.map(word => word.prefixes))
+  suffix_columns = measure_columns(:suffix, base, list.map(word => word.suffixes))
   left = Wing { side: :prefix, edge: margin + 10 + reach(prefix_columns), columns: prefix_columns }
-  right = Wing { side: :suffix, edge: left.edge + base_width, columns: suffix_columns }
+  right = Wing { side: :suffix, edge: left.edge + tile_width(base), columns: suffix_columns }
   words_x = right.x(reach(right.columns)) + word_gap
 
-  title = title_of(panel)
-  var width =
-    2 * margin + max(svg.text_width(title, :title), svg.text_width(note(instruction), :note))
+  var width = 2 * margin + svg.text_width(note(instruction), :note)
   width = max(width, words_x + svg.text_width(note("word"), :note) + margin)
-  for word in panel.words {
+  for word in list {
     width = max(width, words_x + svg.text_width(finished(word), :word) + margin)
   }
+
+  Plan { left, right, words_x, width }
+}
+
+fn block_height(block: Block) -> Int {
+  max(block.row_count() * row_height, block.word_count() * word_height)
+}
+
+// Whether a panel of these words, which share a base, would fit inside the paper's margins.
+//
+// Its title isn't known until the family has been split, and doesn't matter. A panel of several
+// words has its base's letters twice, and an affix or a mark, so it only has a title that's wider
+// than that if it's narrower than any paper, or if its family has millions of panels.
+pub fn suits(sheet: Paper, list: [Word]) -> Bool {
+  height = header_height + blocks.arrange(list).sum(block => block_height(block) + block_gap)
+  height * paper.pixel <= sheet.inner_height()
+    and plan(list[0].base, list).width * paper.pixel <= sheet.inner_width()
+}
+
+pub fn draw(panel: Panel) -> Drawing {
+  Plan { left, right, words_x, width: body_width } = plan(panel.base, panel.words)
+  base_width = right.edge - left.edge
+  title = title_of(panel)
+  width = max(body_width, 2 * margin + svg.text_width(title, :title))
 
   var shapes: List<Shape> = [
     :writing(margin, 62, :start, :title, title),
@@ -199,8 +225,7 @@ pub fn draw(panel: Panel) -> Drawing {
   word_for = Map.of(panel.words, word => ((word.prefixes, word.suffixes), finished(word)))
   var top = header_height
   for block in panel.blocks {
-    word_count = block.prefixes.size * block.suffixes.size
-    height = max(block.row_count() * row_height, word_count * word_height)
+    height = block_height(block)
     shapes.push(:divider(margin, width - margin, top - block_gap / 2))
     shapes.append(left.shapes(panel.base, block.prefixes, top, height))
     shapes.append(right.shapes(panel.base, block.suffixes, top, height))
@@ -209,7 +234,7 @@ pub fn draw(panel: Panel) -> Drawing {
     )
 
     // Each finished word is beside the stop at which its path ends.
-    lines = Band { top, height, rows: word_count }
+    lines = Band { top, height, rows: block.word_count() }
     paths = block.suffixes.flat_map(ending => block.prefixes.map(start => (start, ending)))
     for line, path in paths {
       shapes.push(:writing(words_x, lines.middle(line, line + 1), :start, :word, word_for[path]))

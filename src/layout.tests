@@ -146,3 +146,34 @@ test "words of very different widths fit in one panel" (stem: Stretch, family: U
 
   expect_to_read_back(list, 8)
 }
+
+// The space inside the margins, in whole pixels.
+fn expect_to_suit_if_its_drawing_fits(panel: Panel) {
+  drawing = draw(panel)
+  expect suits(:a4, panel.words) == (drawing.width <= 1385 and drawing.height <= 950)
+  expect suits(:letter, panel.words) == (drawing.width <= 1297 and drawing.height <= 979)
+}
+
+test "words suit a paper if their panel's drawing fits on it" (
+  chosen: List<Sample>,
+  max_words: SmallLimit,
+) {
+  for panel in panels.make_panels(samples.words_of(chosen), max_words) {
+    expect_to_suit_if_its_drawing_fits(panel)
+  }
+}
+
+test "a long title doesn't stop a panel from fitting, if its words suit the paper" {
+  letter = each("i", "r", "e", "m", "A", "W", "é")
+  for length in 1..=50 {
+    base = letter.repeat(length)
+    for line in ["{base}i = {base} -i", "i = {base}"] {
+      list: List<Word> = [word(base), word(line)]
+      title = [Span { text: base, is_bold: true }, Span { text: " (99999 of 99999)" }]
+      title_width = 2 * margin + svg.text_width(title, :title)
+      if suits(:a4, list) { expect title_width <= 1385 }
+      if suits(:letter, list) { expect title_width <= 1297 }
+      expect_to_suit_if_its_drawing_fits(panels.make_panels(list, 8)[0])
+    }
+  }
+}
