@@ -2,9 +2,36 @@
 part proofs/panels
 
 import ./blocks { Block }
+import ./layout
+import ./paper { Paper }
 import ./words { Affix, Word }
 
 pub type WordLimit = Int where it >= 1, "has to be at least 1"
+
+// What one panel has to suit. With no paper, it can be of any size.
+data Room { max_words: WordLimit, paper: Paper? }
+
+fn Room.holds(self, list: [Word]) -> Bool {
+  claim result == fits(self, list)
+
+  list.size <= @max_words and (@paper is not some(sheet) or layout.suits(sheet, list))
+}
+
+// This only copies the words if they have to be measured.
+fn Room.holds_both(self, first: [Word], second: [Word]) -> Bool {
+  claim result == fits(self, first + second)
+
+  first.size + second.size <= @max_words and (@paper is none or @holds(first + second))
+}
+
+spec fn fits(room: Room, list: [Word]) -> Bool {
+  list.size <= room.max_words and (room.paper is not some(sheet) or layout.suits(sheet, list))
+}
+
+// One word can't be split, so it gets a panel even if it's too wide.
+spec fn fills_a_panel(room: Room, list: [Word]) -> Bool {
+  list.size == 1 or (list.size > 1 and fits(room, list))
+}
 
 // This is panel `number`, counted from 1, of the `count` that its family has.
 pub type Panel {
@@ -21,7 +48,7 @@ pub type Panel {
   claim blocks.has_no_path_twice(@blocks)
 
 // Families stay in the order in which they were entered. A repeated word is shown once.
-pub fn make_panels(list: [Word], max_words: WordLimit) -> List<Panel> {
+pub fn make_panels(list: [Word], max_words: WordLimit, paper: Paper? = none) -> List<Panel> {
   claim every word in list {
     any panel in result { panel.words.has(word) }
   }
@@ -30,12 +57,15 @@ pub fn make_panels(list: [Word], max_words: WordLimit) -> List<Panel> {
   claim every word in list { times_shown(result, word) == 1 }
   claim every panel in result { list_has_all(list, panel.words) }
   claim every panel in result { 1 <= panel.words.size <= max_words }
+  claim every panel in result { fills_a_panel(Room { max_words, paper }, panel.words) }
 
   // Words that share a base and an ending are in one panel if they fit. So is a whole family.
   claim every word in list {
-    keeps_together(result.map(panel => panel.words), family_of(list, word.base), max_words)
+    family = family_of(list, word.base).sorted_by(alphabetical)
+    keeps_together(result.map(panel => panel.words), family, Room { max_words, paper })
   }
 
+  room = Room { max_words, paper }
   by_base = Set.of(list).keys().group_by(word => word.base)
   families = by_base.entry_list()
   proof families_hold_each_word_once(list, by_base)
@@ -53,13 +83,13 @@ pub fn make_panels(list: [Word], max_words: WordLimit) -> List<Panel> {
     }
 
     invariant every done in families[..at] {
-      keeps_together(panels.map(panel => panel.words), done.value, max_words)
+      keeps_together(panels.map(panel => panel.words), done.value.sorted_by(alphabetical), room)
     }
 
     // Without this step, the proof takes a long search.
     prove list_has_all(list, family.value)
-    more = family_panels(family.key, family.value, max_words)
-    proof more_panels_keep_together(panels, more, max_words)
+    more = family_panels(family.key, family.value, room)
+    proof more_panels_keep_together(panels, more, room)
     panels.append(more)
   }
 
@@ -97,24 +127,24 @@ spec fn relatives(family: [Word], word: Word, count: Int) -> [Word] {
 }
 
 // Whether the words that share an ending, of any length, are in one share wherever they fit.
-spec fn keeps_together(shares: [List<Word>], family: [Word], max_words: Int) -> Bool {
+spec fn keeps_together(shares: [List<Word>], family: [Word], room: Room) -> Bool {
   opaque
   every word in family {
     every count: Int {
       group = relatives(family, word, count)
-      group.size > max_words or any share in shares { list_has_all(share, group) }
+      not fits(room, group) or any share in shares { list_has_all(share, group) }
     }
   }
 }
 
 // Whether the shares hold all of these words and no others, and each fills one panel.
-spec fn divides(shares: [List<Word>], list: [Word], max_words: Int) -> Bool {
+spec fn divides(shares: [List<Word>], list: [Word], room: Room) -> Bool {
   (every word in list {
     any share in shares { share.has(word) }
-  }) and (every share in shares { list_has_all(list, share) and 1 <= share.size <= max_words })
+  }) and (every share in shares { list_has_all(list, share) and fills_a_panel(room, share) })
 }
 
-fn family_panels(base: Str, family: [Word], max_words: WordLimit) -> List<Panel> {
+fn family_panels(base: Str, family: [Word], room: Room) -> List<Panel> {
   proved require every word in family { word.base == base }
   proved require family.all_distinct(word => word)
   claim every word in family {
@@ -122,13 +152,12 @@ fn family_panels(base: Str, family: [Word], max_words: WordLimit) -> List<Panel>
   }
 
   claim every word: Word { times_shown(result, word) == times(family, word) }
-  claim keeps_together(result.map(panel => panel.words), family, max_words)
+  claim keeps_together(result.map(panel => panel.words), family.sorted_by(alphabetical), room)
   claim every panel in result { list_has_all(family, panel.words) }
-  claim every panel in result { 1 <= panel.words.size <= max_words }
+  claim every panel in result { fills_a_panel(room, panel.words) }
 
   sorted = family.sorted_by(alphabetical)
-  shares = split(sorted, max_words)
-  proof order_is_ignored(shares, sorted, family, max_words)
+  shares = split(sorted, room)
   proof paths_differ(shares, family, base)
   List.filled_by(shares.size, index => Panel {
     base,
@@ -160,10 +189,13 @@ fn shared_depth(family: [Word]) -> Int {
 
 // Divides words by the first suffix in which they differ. Endings that fit in a panel come first,
 // and then each that needs panels of its own.
-fn split(family: [Word], max_words: WordLimit) -> List<List<Word>> {
-  claim divides(result, family, max_words)
-  claim keeps_together(result, family, max_words)
+fn split(family: [Word], room: Room) -> List<List<Word>> {
+  claim divides(result, family, room)
+  claim keeps_together(result, family, room)
   claim every word: Word { times_among(result, word) == times(family, word) }
+
+  // This has to be asked first, since words can fit on paper where some of them alone wouldn't.
+  if family.size == 1 or (family.size > 1 and room.holds(family)) { return [family] }
 
   depth = shared_depth(family)
   by_ending = family.group_by(word => word.ending().get(depth)?.letters)
@@ -185,36 +217,28 @@ fn split(family: [Word], max_words: WordLimit) -> List<List<Word>> {
     }
 
     invariant every done in endings[..at] {
-      small.has(done.value) or keeps_together(large, done.value, max_words)
+      small.has(done.value) or keeps_together(large, done.value, room)
     }
 
-    invariant if family.size <= max_words {
-      large.is_empty()
-        and small.sum(group => group.size) == endings[..at].sum(done => done.value.size)
-    }
-
-    invariant every group in small { list_has_all(family, group) and 1 <= group.size <= max_words }
-    invariant every share in large { list_has_all(family, share) and 1 <= share.size <= max_words }
+    invariant every group in small { list_has_all(family, group) and fills_a_panel(room, group) }
+    invariant every share in large { list_has_all(family, share) and fills_a_panel(room, share) }
 
     group = ending.value
-    if group.size <= max_words {
+    if room.holds(group) {
       small.push(group)
     } else if ending.key is none {
-      // These differ only in their prefixes.
-      singles: List<List<Word>> = group.map(word => [word])
-      proof singles_hold_the_same(singles, group)
-      packed_singles = pack(singles, max_words)
-      proof one_ending_is_too_large(packed_singles, group, family[0], depth, max_words)
-      proof more_shares_keep_together(large, packed_singles, max_words)
+      packed_singles = split_one_ending(group, room)
+      proof one_ending_is_too_large(packed_singles, group, family[0], depth, room)
+      proof more_shares_keep_together(large, packed_singles, room)
       large.append(packed_singles)
     } else {
-      parts = split(group, max_words)
-      proof more_shares_keep_together(large, parts, max_words)
+      parts = split(group, room)
+      proof more_shares_keep_together(large, parts, room)
       large.append(parts)
     }
   }
 
-  packed = pack(small, max_words)
+  packed = pack(small, room)
   prove every word in family {
     small.any(group => group.has(word)) or large.any(share => share.has(word))
   }
@@ -223,14 +247,26 @@ fn split(family: [Word], max_words: WordLimit) -> List<List<Word>> {
     packed.any(share => share.has(word)) or large.any(share => share.has(word))
   }
 
-  proof endings_keep_together(packed, small, large, family, endings, depth, max_words)
+  proof endings_keep_together(packed, small, large, family, endings, depth, room)
   packed + large
+}
+
+// Divides words that differ only in their prefixes. Any that's too wide by itself comes last, so
+// that it doesn't come between words which could share a panel.
+fn split_one_ending(group: [Word], room: Room) -> List<List<Word>> {
+  claim divides(result, group, room)
+  claim every word: Word { times_among(result, word) == times(group, word) }
+
+  singles: List<List<Word>> = group.map(word => [word])
+  proof singles_hold_the_same(singles, group)
+  pack(singles.filter(single => room.holds(single)), room)
+    + singles.filter(single => not room.holds(single))
 }
 
 // Fills as few panels as it can with whole groups, in order. It aims for even panels, so that nine
 // words make five and four, and not eight and one.
-fn pack(groups: [List<Word>], max_words: WordLimit) -> List<List<Word>> {
-  proved require every group in groups { 1 <= group.size <= max_words }
+fn pack(groups: [List<Word>], room: Room) -> List<List<Word>> {
+  proved require every group in groups { fills_a_panel(room, group) }
   claim every group in groups {
     every word in group { result.any(share => share.has(word)) }
   }
@@ -243,27 +279,20 @@ fn pack(groups: [List<Word>], max_words: WordLimit) -> List<List<Word>> {
     any share in result { list_has_all(share, group) }
   }
 
-  claim if groups.sum(group => group.size) <= max_words { result.size <= 1 }
-  claim every share in result { 1 <= share.size <= max_words }
+  claim every share in result { fills_a_panel(room, share) }
   claim every word: Word { times_among(result, word) == times_among(groups, word) }
 
-  total = groups.sum(group => group.size)
-  needed = panels_needed(groups, max_words)
-  var shares = List<List<Word>>(), words_left = total, fair_share = 0
+  needed = panels_needed(groups, room)
+  var shares = List<List<Word>>(), words_left = groups.sum(group => group.size), fair_share = 0
   for at, group in groups {
     invariant every word: Word { times_among(shares, word) == times_among(groups[..at], word) }
     invariant every done in groups[..at] {
       any share in shares { list_has_all(share, done) }
     }
 
-    invariant if total <= max_words {
-      shares.size == min(at, 1)
-        and (at == 0 or shares[0].size == groups[..at].sum(done => done.size))
-    }
-
     // A group that fits is added if that saves a panel, or brings this one nearer its fair share.
     if shares.last() is some(last)
-        and last.size + group.size <= max_words
+        and room.holds_both(last, group)
         and (shares.size + needed[at] > needed[0] or last.size + group.size / 2 < fair_share) {
       shares[shares.size - 1].extend(group)
     } else {
@@ -278,28 +307,22 @@ fn pack(groups: [List<Word>], max_words: WordLimit) -> List<List<Word>> {
 }
 
 // For each group, the fewest panels that can hold it and all those after it.
-fn panels_needed(groups: [List<Word>], max_words: WordLimit) -> List<Int> {
-  proved require every group in groups { 1 <= group.size <= max_words }
+fn panels_needed(groups: [List<Word>], room: Room) -> List<Int> {
   claim result.size == groups.size
   claim every count in result { count >= 1 }
-  claim if groups.sum(group => group.size) <= max_words {
-    every count in result { count == 1 }
-  }
 
-  var needed = List<Int>(), count = 0, room = 0
+  // The panel that's being filled has `size` words, from the groups before `end`.
+  var needed = List<Int>(), count = 1, size = 0, end = groups.size
   for at, group in reverse groups {
-    invariant if groups.sum(other => other.size) <= max_words {
-      count == Int(at < groups.size)
-        and room == count * max_words - groups[at..].sum(done => done.size)
-        and every earlier in needed { earlier == 1 }
-    }
-
-    if group.size > room {
+    size += group.size
+    is_full = size > room.max_words
+      or (room.paper is not none and not room.holds(groups[at..end].flat_map(other => other)))
+    if is_full {
       count += 1
-      room = max_words
+      size = group.size
+      end = at + 1
     }
 
-    room -= group.size
     needed.push(count)
   }
 

@@ -1,8 +1,8 @@
 import ./samples { Sample, word }
 
 // Each panel as "base number/count: words".
-fn divided(lines: [Str], max_words: WordLimit) -> List<Text> {
-  make_panels(lines.map(word), max_words).map(panel => {
+fn divided(lines: [Str], max_words: WordLimit, paper: Paper? = none) -> List<Text> {
+  make_panels(lines.map(word), max_words, paper).map(panel => {
     "{panel.base} {panel.number}/{panel.count}: {panel.words.map(found => found.spelling).join(" ")}"
   })
 }
@@ -80,7 +80,7 @@ test "each word is in one panel, with all that share an ending that fits" (
 }
 
 // The sizes of the panels, for a family that has this many words with each ending, in order.
-fn panel_sizes(endings: [Int], max_words: WordLimit) -> List<Int> {
+fn panel_sizes(endings: [Int], max_words: WordLimit, paper: Paper? = none) -> List<Int> {
   var list = List<Word>()
   for at, count in endings {
     suffix = at.zero_pad(3)
@@ -89,7 +89,7 @@ fn panel_sizes(endings: [Int], max_words: WordLimit) -> List<Int> {
     }
   }
 
-  make_panels(list, max_words).map(panel => panel.words.size)
+  make_panels(list, max_words, paper).map(panel => panel.words.size)
 }
 
 test "a split doesn't leave one word by itself for no reason" {
@@ -128,4 +128,81 @@ test "panels of words that needn't stay together differ by one word at most" {
   max_words = each(1..=9)
   found = panel_sizes(each([count], List.filled(count, 1)), max_words)
   expect found.size == count.ceil_div(max_words) and spread(found) <= 1
+}
+
+test "eight rows fit on Letter, and are split evenly on A4" {
+  expect panel_sizes(List.filled(8, 1), 8, :letter) == [8]
+  expect panel_sizes(List.filled(8, 1), 8, :a4) == [4, 4]
+}
+
+test "on paper, panels of words that needn't stay together are as few and as even as they can be" {
+  count = each(1..=24)
+  max_words = each(3, 8, 100)
+  (sheet, rows) = each((Paper.a4, 7), (Paper.letter, 8))
+  found = panel_sizes(each([count], List.filled(count, 1)), max_words, sheet)
+  expect found.size == count.ceil_div(min(max_words, rows)) and spread(found) <= 1
+}
+
+test "words that are too wide together are split, though each fits" {
+  lines: List<Str> = ["electrochemical = electro- chem -ical", "chemistries = chem -ist -ry -s"]
+  expect divided(lines, 8).size == 1
+  expect divided(lines, 8, :a4) == ["chem 1/2: electrochemical", "chem 2/2: chemistries"]
+}
+
+test "a word that's too wide by itself doesn't part the words that fit" {
+  long = "m".repeat(30)
+  expect divided(["doa = do -a", "do{long} = do -{long}", "doz = do -z"], 8, :a4)
+    == ["do 1/2: doa doz", "do 2/2: do{long}"]
+  expect divided(["ado = a- do", "{long}do = {long}- do", "zdo = z- do"], 8, :a4)
+    == ["do 1/2: ado zdo", "do 2/2: {long}do"]
+}
+
+test "a family that fits isn't split, even if it wouldn't fit without one of its words" {
+  lines = "abcdef".char_list().flat_map(prefix => ["l", "ll"].map(letters => {
+    "{prefix}fue{letters}ed = {prefix}- fuel -ed"
+  }))
+
+  list = lines.map(line => word(line))
+  expect make_panels(list, 12, :a4).size == 1
+  expect make_panels(list[..11], 12, :a4).size == 2
+}
+
+// This goes by the whole drawing, and by the space inside the margins in pixels.
+fn is_drawn_within(sheet: Paper, list: [Word]) -> Bool {
+  drawing = layout.draw(make_panels(list, list.size)[0])
+  match sheet {
+    :a4 => drawing.width <= 1385 and drawing.height <= 950
+    :letter => drawing.width <= 1297 and drawing.height <= 979
+  }
+}
+
+type PaperLimit = Int where 1 <= it <= 14
+type Samples = List<Sample> where it.size <= 30
+
+test "on paper, each word is in one panel that fits, with all that share an ending that fits" (
+  chosen: Samples,
+  max_words: PaperLimit,
+  sheet: Paper,
+) {
+  list = Set.of(samples.words_of(chosen)).keys()
+  panels = make_panels(list, max_words, sheet)
+  for panel in panels {
+    expect panel.words.size <= max_words
+    expect panel.words.size == 1 or is_drawn_within(sheet, panel.words)
+    expect panel.count == panels.count(other => other.base == panel.base)
+  }
+
+  for found in list {
+    [panel] = panels.filter(panel => panel.words.has(found)) else panic("it isn't in one panel")
+    for depth in 0..=4 {
+      ending = entered_ending(found).first_items(depth).map(letters => copy letters)
+      relatives = list.filter(other => {
+        other.base == found.base and entered_ending(other).first_items(depth) == ending
+      })
+
+      if not relatives.all(other => panel.words.has(other)) {
+        expect relatives.size > max_words or not is_drawn_within(sheet, relatives)
+      }
+    }
+  }
 }

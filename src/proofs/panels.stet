@@ -59,66 +59,47 @@ proof fn endings_hold_the_same(family: [Word], by_ending: Map<Text?, List<Word>>
       other => Int(other == word),
     )
   }
-
-  claim by_ending.entry_list().sum(ending => ending.value.size) == family.size by {
-    sum_by_groups(family, other => other.ending().get(depth)?.letters, by_ending, _ => 1)
-  }
 }
 
-proof fn more_shares_keep_together(first: [List<Word>], second: [List<Word>], max_words: Int) {
+proof fn more_shares_keep_together(first: [List<Word>], second: [List<Word>], room: Room) {
   claim every family: [Word] {
-    if keeps_together(first, family, max_words) or keeps_together(second, family, max_words) {
-      keeps_together(first + second, family, max_words)
+    if keeps_together(first, family, room) or keeps_together(second, family, room) {
+      keeps_together(first + second, family, room)
     }
   }
 }
 
-proof fn more_panels_keep_together(first: [Panel], second: [Panel], max_words: Int) {
+proof fn more_panels_keep_together(first: [Panel], second: [Panel], room: Room) {
   claim every family: [Word] {
-    if keeps_together(first.map(panel => panel.words), family, max_words)
-        or keeps_together(second.map(panel => panel.words), family, max_words) {
-      keeps_together((first + second).map(panel => panel.words), family, max_words)
+    if keeps_together(first.map(panel => panel.words), family, room)
+        or keeps_together(second.map(panel => panel.words), family, room) {
+      keeps_together((first + second).map(panel => panel.words), family, room)
     }
   }
 
-  more_shares_keep_together(
-    first.map(panel => panel.words),
-    second.map(panel => panel.words),
-    max_words,
-  )
+  more_shares_keep_together(first.map(panel => panel.words), second.map(panel => panel.words), room)
 }
 
-proof fn order_is_ignored(shares: [List<Word>], sorted: [Word], family: [Word], max_words: Int) {
-  require is_permutation(sorted, family), keeps_together(shares, sorted, max_words)
-  claim keeps_together(shares, family, max_words)
-
-  prove every word in family {
-    every count: Int {
-      is_permutation(relatives(sorted, word, count), relatives(family, word, count))
-    }
-  }
-}
-
-proof fn whole_group_is_together(shares: [List<Word>], group: [Word], max_words: Int) {
+proof fn whole_group_is_together(shares: [List<Word>], group: [Word], room: Room) {
   claim if any share in shares { list_has_all(share, group) } {
-    keeps_together(shares, group, max_words)
+    keeps_together(shares, group, room)
   }
 }
 
-// Words that have just the same suffixes can't be kept together if there are too many.
+// Words that have just the same suffixes can't be kept together if they don't fit.
 proof fn one_ending_is_too_large(
   shares: [List<Word>],
   group: [Word],
   first: Word,
   depth: Int,
-  max_words: Int,
+  room: Room,
 ) {
-  require group.size > max_words, depth >= 0
+  require not fits(room, group), depth >= 0
   require every word in group {
     end_alike(word, first, depth) and word.ending().size <= depth
   }
 
-  claim keeps_together(shares, group, max_words)
+  claim keeps_together(shares, group, room)
 }
 
 proof fn relatives_share_the_suffix(family: [Word], word: Word, depth: Int, count: Int) {
@@ -136,12 +117,10 @@ proof fn groups_keep_together(
   family: [Word],
   endings: [MapEntry<Text?, List<Word>>],
   depth: Int,
-  max_words: Int,
+  room: Room,
 ) {
   require depth >= 0, every word in family { end_alike(word, family[0], depth) }
-  require if 0 < family.size <= max_words {
-    any share in shares { list_has_all(share, family) }
-  }
+  require family.size == 0 or not fits(room, family)
 
   require every word in family {
     any ending in endings { ending.value.has(word) }
@@ -149,10 +128,10 @@ proof fn groups_keep_together(
 
   require every ending in endings {
     ending.value == family.filter(word => word.ending().get(depth)?.letters == ending.key)
-      and keeps_together(shares, ending.value, max_words)
+      and keeps_together(shares, ending.value, room)
   }
 
-  claim keeps_together(shares, family, max_words)
+  claim keeps_together(shares, family, room)
 
   prove every word in family {
     every count: Int {
@@ -181,7 +160,7 @@ proof fn endings_keep_together(
   family: [Word],
   endings: [MapEntry<Text?, List<Word>>],
   depth: Int,
-  max_words: Int,
+  room: Room,
 ) {
   require depth >= 0, every word in family { end_alike(word, family[0], depth) }
   require every word in family {
@@ -190,22 +169,20 @@ proof fn endings_keep_together(
 
   require every ending in endings {
     ending.value == family.filter(word => word.ending().get(depth)?.letters == ending.key)
-      and (small.has(ending.value) or keeps_together(large, ending.value, max_words))
+      and (small.has(ending.value) or keeps_together(large, ending.value, room))
   }
 
   require every group in small {
     any share in packed { list_has_all(share, group) }
   }
 
-  require if family.size <= max_words {
-    packed.size <= 1 and every word in family { packed.any(share => share.has(word)) }
+  require family.size == 0 or not fits(room, family)
+
+  claim keeps_together(packed + large, family, room)
+
+  prove every ending in endings { keeps_together(packed + large, ending.value, room) } by {
+    whole_group_is_together(packed, ending.value, room)
   }
 
-  claim keeps_together(packed + large, family, max_words)
-
-  prove every ending in endings { keeps_together(packed + large, ending.value, max_words) } by {
-    whole_group_is_together(packed, ending.value, max_words)
-  }
-
-  groups_keep_together(packed + large, family, endings, depth, max_words)
+  groups_keep_together(packed + large, family, endings, depth, room)
 }
