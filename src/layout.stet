@@ -207,11 +207,11 @@ pub fn suits(sheet: Paper, list: [Word]) -> Bool {
     and plan(list[0].base, list).width * paper.pixel <= sheet.inner_width()
 }
 
-pub fn draw(panel: Panel) -> Drawing {
+pub fn draw(panel: Panel, min_width: Int = 0) -> Drawing {
   Plan { left, right, words_x, width: body_width } = plan(panel.base, panel.words)
   base_width = right.edge - left.edge
   title = title_of(panel)
-  width = max(body_width, 2 * margin + svg.text_width(title, :title))
+  width = max(min_width, max(body_width, 2 * margin + svg.text_width(title, :title)))
 
   var shapes: List<Shape> = [
     :writing(margin, 62, :start, :title, title),
