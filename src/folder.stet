@@ -1,9 +1,10 @@
-// Saves each panel as a file of its own, for printing or for a slide.
+// Saves a workbook, or each panel as a file of its own, for printing or for a slide.
 import io
 import unicode
 import ./layout
 import ./panels { Panel }
 import ./svg
+import ./workbook
 
 // This leaves room for the number in the 255 bytes that a file system allows a name.
 const max_stem_bytes = 100
@@ -24,12 +25,20 @@ fn file_names(bases: [Text]) -> List<Text> {
 // `others` are the SVG files in the folder that this run didn't write.
 pub data Saved { names: List<Text>, others: List<Text> }
 
-pub fn save(all_panels: [Panel], folder: Path) -> Saved {
+pub fn save_panels(all_panels: [Panel], folder: Path) -> Saved {
   names = file_names(all_panels.map(panel => panel.base))
+  save(folder, names, at => svg.document([layout.draw(all_panels[at])]))
+}
+
+pub fn save_workbook(files: [workbook.File], folder: Path) -> Saved {
+  save(folder, files.map(file => file.name), at => files[at].contents)
+}
+
+fn save(folder: Path, names: [Text], contents_of: fn(Int) -> Text) -> Saved {
   io.make_folders(folder)
-  for at, panel in all_panels {
-    // A panel can always be made again, so it needn't survive a power cut.
-    io.save("{folder}/{names[at]}", svg.document([layout.draw(panel)]), durable: false)
+  for at, name in names {
+    // A file can always be made again, so it needn't survive a power cut.
+    io.save("{folder}/{name}", contents_of(at), durable: false)
   }
 
   written = Set.of(names)

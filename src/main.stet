@@ -5,9 +5,12 @@ import ./entries
 import ./folder
 import ./layout
 import ./missed
+import ./pages { Page }
 import ./panels { Panel, WordLimit }
+import ./paper { Paper }
 import ./svg
 import ./words { Word }
+import ./workbook
 
 // Draws word families as SVG panels. Each line of FILE, or of standard input, is a word and its
 // parts, as in: unhopeful = un- hope -ful
@@ -15,10 +18,11 @@ data Options {
   file: cli.FileOrDash?,
   out: cli.File?,            // save each panel in this folder, and don't print them as one sheet
   max_words: WordLimit = 8,  // split a family that has more than N words
-}
+  paper: Paper?,             // with --out, save pages to print in place of single panels
+} where paper is none or out is not none, "--paper needs --out"
 
 Options is cli.Cli {
-  file as "FILE", out as "-o --out FOLDER", max_words as "--max-words N"
+  file as "FILE", out as "-o --out FOLDER", max_words as "--max-words N", paper as "--paper"
 }
 
 const program = "word-panels"
@@ -52,13 +56,22 @@ fn run(options: Options) {
   list = parse_list(input)
   mention_exceptions(list)
   mention_missed_changes(list)
-  all_panels = panels.make_panels(list, options.max_words)
-  write_panels(all_panels, options.out) catch e { fail Failure.write_failed("{e}") }
+  all_panels = panels.make_panels(list, options.max_words, options.paper)
+  write_panels(all_panels, options) catch e { fail Failure.write_failed("{e}") }
 }
 
-fn write_panels(all_panels: [Panel], out: cli.File?) {
-  target = out else return io.with_stdout(add => add(svg.document(all_panels.map(layout.draw))))
-  saved = folder.save(all_panels, target.path())
+fn write_panels(all_panels: [Panel], options: Options) {
+  target =
+    options.out else return io.with_stdout(add => add(svg.document(all_panels.map(layout.draw))))
+
+  saved = if options.paper is some(sheet) {
+    all_pages = pages.paginate(all_panels, sheet)
+    mention_shrunk_panels(all_pages, sheet)
+    folder.save_workbook(workbook.files(all_pages, sheet), target.path())
+  } else {
+    folder.save_panels(all_panels, target.path())
+  }
+
   io.with_stdout(add => for name in saved.names { add("{name}\n") })
 
   // It may be an old panel with a mistake in it, but it isn't ours to remove.
@@ -82,6 +95,16 @@ fn mention_missed_changes(list: [Word]) {
     usual = missed.usual_spelling(word) else continue
     message = "check '{word.spelling}': the usual pattern gives '{usual}'"
     if told.add(message) { tell(message) }
+  }
+}
+
+fn mention_shrunk_panels(all_pages: [Page], sheet: Paper) {
+  for page in all_pages {
+    for place in page.places {
+      if place.scale(sheet) < 1.0 {
+        tell("'{place.panel.words[0].spelling}' was shrunk to fit the page")
+      }
+    }
   }
 }
 

@@ -273,3 +273,48 @@ test "every word is read, and every line counted, however the lines end" (
     "line {lines.size + 2}: a word can't contain '!'",
   ])
 }
+
+fn saved_file(name: Str) -> Text {
+  scenarios.read_file("book/{name}") else panic("{name} is missing")
+}
+
+test "a word that's too wide for the page is shrunk, and named" with scenarios {
+  with_tool(() => {
+    input = "antidisestablishmentarianism = anti- dis- establish -ment -ary -an -ism\n"
+    expect run_command("--out book --paper a4", input: input) == CommandResult {
+      stdout: "page-1.svg\n",
+      stderr: "word-panels: 'antidisestablishmentarianism' was shrunk to fit the page\n",
+    }
+  })
+}
+
+test "a wrong option for a workbook saves nothing" with scenarios {
+  (options, named) = each(
+    ("--paper a4", "--out"),
+    ("--out book --paper a3", "--paper"),
+    ("--out book --paper", "--paper"),
+  )
+  with_tool(() => {
+    outcome = run_command(options, input: "hope\n")
+    expect outcome.exit_code == 2 and outcome.stdout == "" and outcome.stderr.contains(named)
+    expect ["page-1.svg", "hope-1.svg"].all(name => scenarios.read_file("book/{name}") is none)
+  })
+}
+
+test "a workbook has the same warnings and exit codes as single panels" with scenarios {
+  (input, folder) = each(
+    ("hopeing = hope -ing\nmice = mouse\n", "book"),
+    ("hope!\n", "book"),
+    ("hope\n", "words.txt"),
+  )
+  with_tool(() => {
+    single = run_command("--out {folder}", input: input)
+    outcome = run_command("--out {folder} --paper a4", input: input)
+    left_over = single.stdout.lines()
+      .sorted()
+      .map(name => "word-panels: {name} is also in the folder, and isn't from this list\n")
+    expect outcome.exit_code == single.exit_code
+    expect outcome.stderr == single.stderr + left_over.join("")
+    expect single.stdout.lines().all(name => saved_file(name).contains("<desc>"))
+  })
+}

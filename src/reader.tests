@@ -87,6 +87,53 @@ pub fn pictures(svg: Str) -> List<Picture> {
   found
 }
 
+// A panel on a page. The lengths are in millimetres, and take in its frame's border.
+pub data Placed { picture: Picture, left: F64, top: F64, width: F64, height: F64, scale: F64 }
+
+pub data Page { width: F64, height: F64, panels: List<Placed>, footer: Text }
+
+fn decimals(text: Str) -> List<F64> {
+  text.words().map(digits => digits.to_float() else panic("{digits} isn't a number"))
+}
+
+pub fn is_close(a: F64, b: F64) -> Bool { (a - b).abs() < 0.002 }
+
+// It has to have 5 pixels to a millimetre, and its footer has to be inside the bottom margin.
+pub fn page(svg: Str) -> Page {
+  [root, .., footer, "</svg>"] = svg.lines() else panic("the page is incomplete")
+  width = decimals(between(root, " width=\"", "mm\""))[0]
+  height = decimals(between(root, " height=\"", "mm\""))[0]
+  expect decimals(between(root, "viewBox=\"", "\"")) == [0.0, 0.0, width * 5.0, height * 5.0]
+
+  var outside = Picture { frame: Area { class: "page", left: 0, top: 0, right: 0, bottom: 0 } }
+  outside.add_text("footer", footer)
+  Writing { bounds, spans, .. } = take outside.writings.remove(0)
+  expect (height - 10.0) * 5.0 < F64(bounds.top) and F64(bounds.bottom) < (height - 4.0) * 5.0
+  expect 50 < bounds.left and F64(bounds.right) < (width - 10.0) * 5.0
+
+  panels = svg.split_text("<g ").list()[1..].map(group => placed(group.cut_text("</g>").0))
+  Page { width, height, panels, footer: text_of(spans) }
+}
+
+fn placed(group: Str) -> Placed {
+  elements = group.lines()
+  [x, y] = decimals(between(elements[0], "translate(", ")")) else panic("a panel has no place")
+  scale = decimals(between(elements[0], "scale(", ")"))[0]
+  frame = rectangle("panel", elements[2])
+  expect frame.left == 1 and frame.top == 1 and number(elements[2], "stroke-width") == 2
+
+  var picture = Picture { frame }
+  for element in elements[3..] { picture.add(between(element, "class=\"", "\""), element) }
+  Placed {
+    picture,
+    left: x / 5.0,
+    top: y / 5.0,
+    width: F64(frame.right + 1) * scale / 5.0,
+    height: F64(frame.bottom + 1) * scale / 5.0,
+    scale,
+  }
+}
+
 fn Picture.add(edit self, class: Str, element: Str) {
   if element.starts_with("<rect") {
     @areas.push(rectangle(class, element))

@@ -1,8 +1,9 @@
-// The shapes that panels are drawn with, and how they look in SVG. All sizes are in pixels.
+// The shapes that panels are drawn with, and how they look in SVG. Sizes are in pixels.
 //
 // The look follows common advice for dyslexic readers: a plain sans-serif font with wide spacing,
 // dark text on cream, and no italics or underlining. Nothing is shown by color alone.
 import markup
+import ./paper { Paper }
 
 pub table Font | size: Int {
   title        | 38
@@ -82,23 +83,48 @@ pub fn document(drawings: [Drawing]) -> Text {
   width = drawings.map(drawing => drawing.width).max() else panic("there's a drawing")
   var cards = List<Html>(), top = 0
   for drawing in drawings {
-    cards.push(card(drawing, top, width))
+    cards.push(card(drawing, "translate(0 {top})", width))
     top += drawing.height + sheet_gap
   }
 
   height = top - sheet_gap
-  page: Html = """
+  sheet: Html = """
     <svg xmlns="http://www.w3.org/2000/svg" width="{width}" height="{height}" viewBox="0 0 {width} {height}" font-family="{font_family}">
     {cards}</svg>
 
     """
-  page.xml()
+  sheet.xml()
 }
 
-fn card(drawing: Drawing, top: Int, width: Int) -> Html {
+// A drawing at a page's left margin. `top` is in micrometres.
+pub data Card { drawing: Drawing, top: Int, scale: F64 }
+
+// One sheet of paper at its true size, with the footer in its bottom margin.
+pub fn page(sheet: Paper, cards: [Card], footer: Str) -> Html {
+  elements: List<Html> = cards.map(placed => {
+    place = "translate({pixels(paper.margin)} {pixels(placed.top)}) scale({placed.scale})"
+    card(placed.drawing, place, placed.drawing.width)
+  })
+
+  // It's high in the margin, since most printers can't reach the paper's edge.
+  y = (sheet.height - paper.margin) / paper.pixel + 16
+  spans: List<Span> = [Span { text: footer, ink: :quiet }]
+  number = element(:writing(sheet.width / paper.pixel / 2, y, :middle, :note, spans))
+  """
+    <svg xmlns="http://www.w3.org/2000/svg" width="{millimetres(sheet.width)}mm" height="{millimetres(sheet.height)}mm" viewBox="0 0 {pixels(sheet.width)} {pixels(sheet.height)}" font-family="{font_family}">
+    {elements}{number}</svg>
+
+    """
+}
+
+fn pixels(micrometres: Int) -> F64 { F64(micrometres) / F64(paper.pixel) }
+
+fn millimetres(micrometres: Int) -> F64 { F64(micrometres) / F64(paper.millimetre) }
+
+fn card(drawing: Drawing, transform: Str, width: Int) -> Html {
   elements: List<Html> = drawing.shapes.map(element)
   """
-    <g class="panel" transform="translate(0 {top})">
+    <g class="panel" transform="{transform}">
     <desc>{drawing.description}</desc>
     <rect x="1" y="1" width="{width - 2}" height="{drawing.height - 2}" rx="20" fill="#fdf9ee" stroke="#d9cfb6" stroke-width="2"/>
     {elements}</g>

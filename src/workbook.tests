@@ -1,0 +1,90 @@
+// These tests read the pages back from their SVG, and measure them in millimetres.
+import ./layout
+import ./panels
+import ./reader { is_close }
+import ./samples { Sample, word }
+import ./words { Word }
+
+fn book(list: [Word], max_words: panels.WordLimit, sheet: Paper) -> List<File> {
+  files(pages.paginate(panels.make_panels(list, max_words, sheet), sheet), sheet)
+}
+
+fn read_pages(saved: [File], stem: Str) -> List<reader.Page> {
+  saved.filter(file => file.name.starts_with(stem)).map(file => reader.page(file.contents))
+}
+
+fn expect_panels_in_place(printed: [reader.Page], sheet: Paper) {
+  size = match sheet {
+    :a4 => (297.0, 210.0)
+    :letter => (279.4, 215.9)
+  }
+
+  for at, page in printed {
+    expect (page.width, page.height) == size and not page.panels.is_empty()
+    var top = 10.0
+    for panel in page.panels {
+      expect is_close(panel.left, 10.0) and is_close(panel.width, page.width - 20.0)
+      expect is_close(panel.top, top) and panel.top + panel.height < page.height - 9.999_999
+      expect panel.scale == 1.0 or (panel.scale < 1.0 and panel.picture.readings().size == 1)
+      top = panel.top + panel.height + 6.0
+    }
+
+    if printed.get(at + 1) is some(next) { expect top + next.panels[0].height > page.height - 10.0 }
+  }
+}
+
+// The paths on the pages have to be those of the one sheet, which is tested against the list.
+fn expect_to_read_back(list: [Word], max_words: panels.WordLimit, sheet: Paper) {
+  printed = read_pages(book(list, max_words, sheet), "page-")
+  expect_panels_in_place(printed, sheet)
+  for at, page in printed { expect page.footer == "Page {at + 1} of {printed.size}" }
+
+  pictures = printed.flat_map(page => page.panels.map(panel => panel.picture))
+  for picture in pictures {
+    expect picture.finished_words().size <= max_words and not picture.is_crowded(16)
+    picture.expect_words_beside_their_dots()
+    picture.expect_everything_to_fit()
+  }
+
+  expect pictures.map(picture => picture.finished_words().sorted())
+    == panels.make_panels(list, max_words, sheet)
+      .map(panel => panel.words.map(found => found.spelling).sorted())
+  one_sheet = reader.pictures(svg.document(panels.make_panels(list, 8).map(layout.draw)))
+  expect pictures.flat_map(picture => picture.readings()).sorted()
+    == one_sheet.flat_map(picture => picture.readings()).sorted()
+}
+
+type Samples = List<Sample> where 1 <= it.size <= 24
+type SmallLimit = Int where 1 <= it <= 14
+
+test "the pages hold every word once, in panels that keep inside the margins" (
+  chosen: Samples,
+  max_words: SmallLimit,
+  sheet: Paper,
+) {
+  expect_to_read_back(samples.words_of(chosen), max_words, sheet)
+}
+
+test "every sample at once can be read back from the pages" {
+  all = samples.Start.all.flat_map(start => samples.Ending.all.map(ending => Sample {
+    start,
+    ending,
+  }))
+
+  expect_to_read_back(samples.words_of(all), each(1, 8, 100), each(Paper.all))
+}
+
+test "words of any width keep inside the margins" {
+  list = List.filled_by(40, i => word("W".repeat(i + 1)))
+    + List.filled_by(40, i => word("do{"i".repeat(2 * i + 1)} = do -{"i".repeat(2 * i + 1)}"))
+    + [word("m".repeat(2000))]
+  expect_to_read_back(list, 8, each(Paper.all))
+}
+
+test "a panel is only shrunk if it's wider than the page, and just enough" {
+  (sheet, space) = each((Paper.a4, 1385), (Paper.letter, 1297))
+  list: List<Word> = [word("i".repeat(each(34..=42)))]
+  width = layout.draw(panels.make_panels(list, 8)[0]).width
+  scale = read_pages(book(list, 8, sheet), "page-")[0].panels[0].scale
+  expect is_close(scale * F64(width), F64(min(width, space)))
+}
