@@ -278,11 +278,56 @@ fn saved_file(name: Str) -> Text {
   scenarios.read_file("book/{name}") else panic("{name} is missing")
 }
 
+const five_families = """
+  hoping = hope -ing
+  boxes = box -s
+  tries = try -s
+  hopping = hop -ing
+  impossible = in- possible
+  """
+
+const play = """
+  play
+  plays = play -s
+  played = play -ed
+  playing = play -ing
+  player = play -er
+  playful = play -ful
+  playable = play -able
+  playlet = play -let
+  """
+
+const wide_family = """
+  electrochemical = electro- chem -ical
+  chemistries = chem -ist -ry -s
+  hoping = hope -ing
+  """
+
+test "--paper saves pages in place of single panels, and then print.html" with scenarios {
+  (input, sheet, titles) = each(
+    (five_families, "a4", "hope, box | try, hop | possible"),
+    (play, "letter", "play"),
+    (play, "a4", "play (1 of 2) | play (2 of 2)"),
+    (wide_family, "a4", "chem (1 of 2), chem (2 of 2) | hope"),
+  )
+  with_tool(() => {
+    names = List.filled_by(titles.count("|") + 1, at => "page-{at + 1}.svg")
+    expect run_command("--out book --paper {sheet}", input: input)
+      == CommandResult { stdout: names.join("\n") + "\nprint.html\n" }
+    printed = names.map(name => reader.page(saved_file(name)))
+    expect printed
+        .map(page => page.panels.map(panel => panel.picture.title()).join(", "))
+        .join(" | ")
+      == titles
+    expect saved_file("print.html").contains(names.map(name => saved_file(name)).join(""))
+  })
+}
+
 test "a word that's too wide for the page is shrunk, and named" with scenarios {
   with_tool(() => {
     input = "antidisestablishmentarianism = anti- dis- establish -ment -ary -an -ism\n"
     expect run_command("--out book --paper a4", input: input) == CommandResult {
-      stdout: "page-1.svg\n",
+      stdout: "page-1.svg\nprint.html\n",
       stderr: "word-panels: 'antidisestablishmentarianism' was shrunk to fit the page\n",
     }
   })
@@ -297,7 +342,9 @@ test "a wrong option for a workbook saves nothing" with scenarios {
   with_tool(() => {
     outcome = run_command(options, input: "hope\n")
     expect outcome.exit_code == 2 and outcome.stdout == "" and outcome.stderr.contains(named)
-    expect ["page-1.svg", "hope-1.svg"].all(name => scenarios.read_file("book/{name}") is none)
+    expect ["page-1.svg", "print.html", "hope-1.svg"].all(
+      name => scenarios.read_file("book/{name}") is none
+    )
   })
 }
 

@@ -240,9 +240,13 @@ pub fn Picture.expect_everything_to_fit(self) {
   }
 }
 
-pub fn Picture.finished_words(self) -> List<Text> {
-  @writings.filter(writing => writing.class == "word").map(writing => text_of(writing.spans))
+fn Picture.texts(self, class: Str) -> List<Text> {
+  @writings.filter(writing => writing.class == class).map(writing => text_of(writing.spans))
 }
+
+pub fn Picture.title(self) -> Text { @texts("title").join("") }
+
+pub fn Picture.finished_words(self) -> List<Text> { @texts("word") }
 
 // The tiles and marks along each path, with an exception's label in brackets.
 pub fn Picture.labels(self) -> List<Text> {
