@@ -4,6 +4,10 @@ import ./svg { Ink, Rect, Shape, Span }
 
 pub data Mark { is_exception: Bool, spans: List<Span> }
 
+pub const arrow = " → "
+
+pub fn Mark.label(self) -> Text { @spans.map(span => span.text).join("") }
+
 // `before` and `after` are the parts that meet, in reading order. A plain join has no mark.
 pub fn mark_for(change: Change, before: Str, after: Str) -> Mark? {
   claim (result is none) == (change.kind == :plain)
@@ -14,7 +18,7 @@ pub fn mark_for(change: Change, before: Str, after: Str) -> Mark? {
     :plain => return none
     :dropped => [plain("drop "), bold(cut_before, :change)]
     :doubled => [plain("double "), bold(added, :change)]
-    :changed => [bold(cut_before, :change), plain(" → "), bold(added, :change)]
+    :changed => [bold(cut_before, :change), plain(arrow), bold(added, :change)]
     :added => addition(added, :change)
     :exception => rewriting(change.letters, before, after)
   }
@@ -49,7 +53,7 @@ fn rewriting(letters: Edit, before: Str, after: Str) -> List<Span> {
   ]
   outcome: List<Span> = [plain(head), bold(added, :exception), plain(tail)]
 
-  spans = if is_all_cut { [plain("drop ")] + source } else { source + [plain(" → ")] + outcome }
+  spans = if is_all_cut { [plain("drop ")] + source } else { source + [plain(arrow)] + outcome }
   spans.filter(span => not span.text.is_empty())
 }
 

@@ -1,0 +1,39 @@
+import ./samples { word }
+
+// What's left of the mark after the first word's base, on a page that has all of these words.
+fn label_on_page(lines: [Str]) -> Text {
+  list = lines.map(word)
+  suffix = list[0].suffixes[0]
+  mark = marks.mark_for(suffix.change, list[0].base, suffix.letters) else panic("there's no mark")
+  if Answers(list).allow_label(mark) { mark.label() } else { "" }
+}
+
+test "a regular mark is left empty" {
+  line = each("hoping = hope -ing", "hopping = hop -ing", "tried = try -ed", "boxes = box -s")
+  expect label_on_page([line]) == ""
+}
+
+test "an exception keeps its label" {
+  expect label_on_page(["production = pro- duce -ion"]) == "duce → duct"
+  expect label_on_page(["repaid = re- pay -ed"]) == "pay + ed → paid"
+  expect label_on_page(["children = child -en"]) == "add r"
+  expect label_on_page(["put = put -ed"]) == "drop ed"
+}
+
+test "an exception loses its label if any finished word on the page follows its arrow" {
+  expect label_on_page(["paid = pay -ed"]) == ""
+  expect label_on_page(["mice = mouse"]) == ""
+  expect label_on_page(["repaid = re- pay -ed", "paid = pay -ed"]) == ""
+  expect label_on_page(["production = pro- duce -ion", "duct"]) == ""
+}
+
+test "letters that only happen to spell a finished word don't give it away" {
+  expect label_on_page(["scription = scribe -ion", "rip = ripe"]) == "scribe → script"
+  expect label_on_page(["repaid = re- pay -ed", "PAID = PAY -ED"]) == "pay + ed → paid"
+}
+
+test "an exception with no arrow loses its label if it adds a finished word that isn't a part" {
+  expect label_on_page(["nowentby = no -by", "went = go -ed"]) == ""
+  expect label_on_page(["no-went-by = no -by", "went = go -ed"]) == ""
+  expect label_on_page(["nowentby = no -by", "went"]) == "add went"
+}
