@@ -8,7 +8,8 @@ import ./changes { Side }
 import ./marks { Mark }
 import ./panels { Panel }
 import ./paper { Paper }
-import ./svg { Drawing, Fill, Rect, Shape, Span }
+import ./practice { Answers }
+import ./svg { Anchor, Drawing, Fill, Rect, Shape, Span }
 import ./words { Chain, Word }
 
 const margin = 48
@@ -25,6 +26,7 @@ const link_length = 48     // at a plain join, and from the outermost tile to a 
 const mark_clearance = 20  // the link that shows on each side of a mark
 
 const instruction = "Start at a triangle. Follow the line to a dot."
+const practice_instruction = "Follow the line. Fill in each change. Write the word."
 
 // An affix that's shared by the rows from `first_row` up to `end_row`. `depth` counts outward from
 // the base, and the mark is on the join that faces the base.
@@ -129,13 +131,26 @@ fn Band.tile(
   ]
 }
 
-fn Wing.headings(self) -> List<Shape> {
-  @columns.filter(column => column.far > column.near).map(column => {
-    Shape.writing(@x((column.near + column.far) / 2), headings_y, :middle, :note, note(@side.name))
-  })
+fn Wing.headings(self, hidden: Answers?) -> List<Shape> {
+  @columns
+    .filter(column => column.far > column.near)
+    .flat_map(column => heading(@side.name, @x((column.near + column.far) / 2), :middle, hidden))
 }
 
-fn Wing.shapes(self, base: Str, chains: [Chain], top: Int, height: Int) -> List<Shape> {
+// "prefix" may be one of the words that she has to write.
+fn heading(text: Str, x: Int, anchor: Anchor, hidden: Answers?) -> List<Shape> {
+  if hidden is some(answers) and answers.are_given_away_by(text) { return [] }
+  [:writing(x, headings_y, anchor, :note, note(text))]
+}
+
+fn Wing.shapes(
+  self,
+  base: Str,
+  chains: [Chain],
+  top: Int,
+  height: Int,
+  hidden: Answers?,
+) -> List<Shape> {
   band = Band { top, height, rows: chains.size }
   var shapes = List<Shape>()
 
@@ -167,7 +182,10 @@ fn Wing.shapes(self, base: Str, chains: [Chain], top: Int, height: Int) -> List<
       shapes.append(band.tile(fill, tile.letters, left, far - near, tile.first_row, tile.end_row))
     }
 
-    if tile.mark is some(mark) { shapes.append(mark.shapes(@x((inner + near) / 2), y)) }
+    if tile.mark is some(mark) {
+      has_label = hidden is not some(answers) or answers.allow_label(mark)
+      shapes.append(mark.shapes(@x((inner + near) / 2), y, has_label))
+    }
   }
 
   shapes
@@ -207,28 +225,31 @@ pub fn suits(sheet: Paper, list: [Word]) -> Bool {
     and plan(list[0].base, list).width * paper.pixel <= sheet.inner_width()
 }
 
-pub fn draw(panel: Panel, min_width: Int = 0) -> Drawing {
+// For a practice page, `hidden` has that page's answers. They change nothing's size or place, so
+// `min_width` has to leave room for the longer instruction.
+pub fn draw(panel: Panel, min_width: Int = 0, hidden: Answers? = none) -> Drawing {
   Plan { left, right, words_x, width: body_width } = plan(panel.base, panel.words)
   base_width = right.edge - left.edge
   title = title_of(panel)
   width = max(min_width, max(body_width, 2 * margin + svg.text_width(title, :title)))
 
+  advice = if hidden is none { instruction } else { practice_instruction }
   var shapes: List<Shape> = [
     :writing(margin, 62, :start, :title, title),
-    :writing(margin, 112, :start, :note, note(instruction)),
-    :writing(left.edge + base_width / 2, headings_y, :middle, :note, note("base")),
-    :writing(words_x, headings_y, :start, :note, note("word")),
+    :writing(margin, 112, :start, :note, note(advice)),
   ]
 
-  shapes.append(left.headings() + right.headings())
+  shapes.append(heading("base", left.edge + base_width / 2, :middle, hidden))
+  shapes.append(heading("word", words_x, :start, hidden))
+  shapes.append(left.headings(hidden) + right.headings(hidden))
 
   word_for = Map.of(panel.words, word => ((word.prefixes, word.suffixes), finished(word)))
   var top = header_height
   for block in panel.blocks {
     height = block_height(block)
     shapes.push(:divider(margin, width - margin, top - block_gap / 2))
-    shapes.append(left.shapes(panel.base, block.prefixes, top, height))
-    shapes.append(right.shapes(panel.base, block.suffixes, top, height))
+    shapes.append(left.shapes(panel.base, block.prefixes, top, height, hidden))
+    shapes.append(right.shapes(panel.base, block.suffixes, top, height, hidden))
     shapes.append(
       Band { top, height, rows: 1 }.tile(:base, panel.base, left.edge, base_width, 0, 1)
     )
@@ -237,14 +258,26 @@ pub fn draw(panel: Panel, min_width: Int = 0) -> Drawing {
     lines = Band { top, height, rows: block.word_count() }
     paths = block.suffixes.flat_map(ending => block.prefixes.map(start => (start, ending)))
     for line, path in paths {
-      shapes.push(:writing(words_x, lines.middle(line, line + 1), :start, :word, word_for[path]))
+      y = lines.middle(line, line + 1)
+      shapes.push(
+        if hidden is none {
+          :writing(words_x, y, :start, :word, word_for[path])
+        } else {
+          :blank(words_x, width - margin, y)
+        }
+      )
     }
 
     top += height + block_gap
   }
 
-  spellings = panel.words.map(word => word.spelling).join(", ")
-  Drawing { description: "Words built on {panel.base}: {spellings}", width, height: top, shapes }
+  // Even "built" could be an answer, so a practice panel's description is only its base.
+  description = if hidden is none { describe(panel) } else { panel.base }
+  Drawing { description, width, height: top, shapes }
+}
+
+fn describe(panel: Panel) -> Text {
+  "Words built on {panel.base}: {panel.words.map(word => word.spelling).join(", ")}"
 }
 
 // A word's letters have the colors of the parts that they came from, and new ones are bold.

@@ -19,7 +19,10 @@ data Options {
   out: cli.File?,            // save each panel in this folder, and don't print them as one sheet
   max_words: WordLimit = 8,  // split a family that has more than N words
   paper: Paper?,             // with --out, save pages to print in place of single panels
-} where paper is none or out is not none, "--paper needs --out"
+  practice: Bool,            // with --paper, also save pages for the student to fill in
+}
+  where paper is none or out is not none, "--paper needs --out",
+    not practice or paper is not none, "--practice needs --paper"
 
 Options is cli.Cli {
   file as "FILE", out as "-o --out FOLDER", max_words as "--max-words N", paper as "--paper"
@@ -67,7 +70,7 @@ fn write_panels(all_panels: [Panel], options: Options) {
   saved = if options.paper is some(sheet) {
     all_pages = pages.paginate(all_panels, sheet)
     mention_shrunk_panels(all_pages, sheet)
-    folder.save_workbook(workbook.files(all_pages, sheet), target.path())
+    folder.save_workbook(workbook.files(all_pages, sheet, options.practice), target.path())
   } else {
     folder.save_panels(all_panels, target.path())
   }

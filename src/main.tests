@@ -326,16 +326,20 @@ test "--paper saves pages in place of single panels, and then print.html" with s
 test "a word that's too wide for the page is shrunk, and named" with scenarios {
   with_tool(() => {
     input = "antidisestablishmentarianism = anti- dis- establish -ment -ary -an -ism\n"
-    expect run_command("--out book --paper a4", input: input) == CommandResult {
-      stdout: "page-1.svg\nprint.html\n",
-      stderr: "word-panels: 'antidisestablishmentarianism' was shrunk to fit the page\n",
-    }
+    stderr = "word-panels: 'antidisestablishmentarianism' was shrunk to fit the page\n"
+    expect run_command("--out book --paper a4", input: input)
+      == CommandResult { stdout: "page-1.svg\nprint.html\n", stderr }
+    expect run_command("--out book --paper a4 --practice", input: input)
+      == CommandResult { stdout: "page-1.svg\npractice-1.svg\nprint.html\n", stderr }
   })
 }
 
 test "a wrong option for a workbook saves nothing" with scenarios {
   (options, named) = each(
     ("--paper a4", "--out"),
+    ("--paper a4 --practice", "--out"),
+    ("--out book --practice", "--paper"),
+    ("--practice", "--paper"),
     ("--out book --paper a3", "--paper"),
     ("--out book --paper", "--paper"),
   )
@@ -363,5 +367,32 @@ test "a workbook has the same warnings and exit codes as single panels" with sce
     expect outcome.exit_code == single.exit_code
     expect outcome.stderr == single.stderr + left_over.join("")
     expect single.stdout.lines().all(name => saved_file(name).contains("<desc>"))
+  })
+}
+
+test "--practice adds a practice page for each page, and leaves those as they were" with scenarios {
+  with_tool(() => {
+    input = """
+      hoping = hope -ing
+      hopeful = hope -ful
+      paid = pay -ed
+      production = pro- duce -ion
+      mice = mouse
+      """
+    outcome = run_command("--out book --paper a4 --practice", input: input)
+    expect outcome.exit_code == 0 and outcome.stderr.count("marked as an exception") == 3
+    expect outcome.stdout == "page-1.svg\npage-2.svg\npractice-1.svg\npractice-2.svg\nprint.html\n"
+    saved = outcome.stdout.lines()[..4].map(name => saved_file(name))
+    expect saved_file("print.html").contains(saved.join(""))
+    labels = saved[2..]
+      .flat_map(file => reader.page(file).panels)
+      .flat_map(panel => panel.picture.labels())
+    expect labels
+      == ["hope, ful", "hope, , ing", "pay, [], ed", "pro, duce, [duce → duct], ion", "mouse, []"]
+
+    again = run_command("--out book --paper a4", input: input)
+    expect [saved_file("page-1.svg"), saved_file("page-2.svg")] == saved[..2]
+    expect not saved_file("print.html").contains("Practice")
+    expect again.stderr.contains("practice-2.svg is also in the folder")
   })
 }

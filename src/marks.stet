@@ -70,18 +70,18 @@ pub fn Mark.width(self) -> Int {
   max(svg.text_width(@spans, :mark), caption_width) + 2 * padding
 }
 
-// The mark, with its center at this point.
-pub fn Mark.shapes(self, x: Int, y: Int) -> List<Shape> {
+// The mark, with its center at this point. It has the same outline without its label.
+pub fn Mark.shapes(self, x: Int, y: Int, has_label: Bool) -> List<Shape> {
   width = @width()
   height = if @is_exception { 70 } else { 44 }
   outline = Rect { x: x - width / 2, y: y - height / 2, width, height }
-  if not @is_exception {
-    return [:box(outline, :change), :writing(x, y, :middle, :mark, @spans)]
+  var shapes: List<Shape> = if @is_exception {
+    [:box(outline, :exception), :writing(x, y - 16, :middle, :note, caption())]
+  } else {
+    [:box(outline, :change)]
   }
 
-  [
-    :box(outline, :exception),
-    :writing(x, y - 16, :middle, :note, caption()),
-    :writing(x, y + 12, :middle, :mark, @spans),
-  ]
+  label_y = if @is_exception { y + 12 } else { y }
+  if has_label { shapes.push(:writing(x, label_y, :middle, :mark, @spans)) }
+  shapes
 }

@@ -2,6 +2,7 @@
 import ./layout
 import ./panels { Panel }
 import ./paper { Paper }
+import ./practice { Answers }
 import ./svg { Drawing }
 
 const gap = 6 * paper.millimetre
@@ -42,4 +43,15 @@ fn add(edit pages: List<Page>, take place: Place, sheet: Paper) {
 // This is 1, unless the panel is too wide and has to be shrunk.
 pub fn Place.scale(self, sheet: Paper) -> F64 {
   F64(sheet.inner_width()) / F64(@drawing.width * paper.pixel)
+}
+
+// The same panels in the same places, for the student to fill in.
+pub fn Page.for_practice(self) -> Page {
+  answers = Answers(@places.flat_map(place => place.panel.words))
+  places = @places.map(place => Place {
+    ..place,
+    drawing: layout.draw(place.panel, min_width: place.drawing.width, hidden: answers),
+  })
+
+  Page { places }
 }

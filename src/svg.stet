@@ -36,7 +36,8 @@ pub type Anchor = start | middle
 
 pub data Rect { x: Int, y: Int, width: Int, height: Int }
 
-// A `y` is the middle of the shape. A path runs along links, from a start to a stop.
+// A `y` is the middle of the shape. A path runs along links, from a start to a stop. A blank
+// is a line to write a finished word on.
 pub type Shape =
   | box(Rect, Fill)
   | writing(x: Int, y: Int, Anchor, Font, List<Span>)
@@ -44,6 +45,7 @@ pub type Shape =
   | start(x: Int, y: Int)
   | stop(x: Int, y: Int)
   | divider(from_x: Int, to_x: Int, y: Int)
+  | blank(from_x: Int, to_x: Int, y: Int)
 
 // The description is for a screen reader.
 pub data Drawing { description: Text, width: Int, height: Int, shapes: List<Shape> }
@@ -139,11 +141,9 @@ fn element(shape: Shape) -> Html {
 
       """
     :writing(x, y, anchor, font, spans) => {
-      // Not every viewer can center text vertically, so the baseline is worked out here.
-      baseline = y + font.size / 3
       pieces: List<Html> = spans.map(span_element)
       """
-        <text class="{font.name}" x="{x}" y="{baseline}" text-anchor="{anchor.name}" font-size="{font.size}" letter-spacing="3">{pieces}</text>
+        <text class="{font.name}" x="{x}" y="{baseline(y, font)}" text-anchor="{anchor.name}" font-size="{font.size}" letter-spacing="3">{pieces}</text>
 
         """
     }
@@ -163,8 +163,15 @@ fn element(shape: Shape) -> Html {
       <line class="divider" x1="{from_x}" y1="{y}" x2="{to_x}" y2="{y}" stroke="#e6ddc6" stroke-width="2"/>
 
       """
+    :blank(from_x, to_x, y) => """
+      <line class="blank" x1="{from_x}" y1="{baseline(y, :word)}" x2="{to_x}" y2="{baseline(y, :word)}" stroke="{Ink.quiet.color}" stroke-width="2"/>
+
+      """
   }
 }
+
+// Not every viewer can center text vertically, so the baseline is worked out here.
+fn baseline(middle: Int, font: Font) -> Int { middle + font.size / 3 }
 
 fn span_element(span: Span) -> Html {
   weight = if span.is_bold { "bold" } else { "normal" }

@@ -6,27 +6,37 @@ import ./svg { Card }
 
 pub data File { name: Text, contents: Text }
 
-// The files are in the order in which they're saved.
-pub fn files(all_pages: [Page], sheet: Paper) -> List<File> {
-  var found = List<File>(), pictures = List<Html>()
-  for at, page in all_pages {
-    cards = page.places.map(place => Card {
+// The files are in the order in which they're saved and printed.
+pub fn files(all_pages: [Page], sheet: Paper, has_practice: Bool) -> List<File> {
+  var pictures = numbered("Page", all_pages, sheet)
+  if has_practice {
+    pictures.append(numbered("Practice", all_pages.map(page => page.for_practice()), sheet))
+  }
+
+  whole = printable(pictures.map(picture => picture.image), sheet)
+  pictures.map(picture => File { name: picture.name, contents: picture.image.xml() })
+    + [File { name: "print.html", contents: whole.into_text() }]
+}
+
+data Picture { name: Text, image: Html }
+
+fn numbered(kind: Str, all_pages: [Page], sheet: Paper) -> List<Picture> {
+  List.filled_by(all_pages.size, at => {
+    cards = all_pages[at].places.map(place => Card {
       drawing: place.drawing,
       top: place.top,
       scale: place.scale(sheet),
     })
 
-    picture = svg.page(sheet, cards, "Page {at + 1} of {all_pages.size}")
-    found.push(File { name: "page-{at + 1}.svg", contents: picture.xml() })
-    pictures.push(picture)
-  }
-
-  found.push(File { name: "print.html", contents: printable(pictures, sheet).into_text() })
-  found
+    Picture {
+      name: "{kind.lower_ascii()}-{at + 1}.svg",
+      image: svg.page(sheet, cards, "{kind} {at + 1} of {all_pages.size}"),
+    }
+  })
 }
 
-// A browser prints this with one picture to a sheet.
-fn printable(pictures: [Html], sheet: Paper) -> Html {
+// A browser prints this with one image to a sheet.
+fn printable(images: [Html], sheet: Paper) -> Html {
   // Markup allows no value in a style, so each size is written out.
   size: Html = match sheet {
     :a4 => "<style>@page \{ size: 297mm 210mm; margin: 0 }</style>"
@@ -41,7 +51,7 @@ fn printable(pictures: [Html], sheet: Paper) -> Html {
     {size}
     <style>body \{ margin: 0 } svg \{ display: block } svg + svg \{ break-before: page }</style>
     <body>
-    {pictures}</body>
+    {images}</body>
     </html>
 
     """

@@ -5,8 +5,13 @@ import ./reader { is_close }
 import ./samples { Sample, word }
 import ./words { Word }
 
-fn book(list: [Word], max_words: panels.WordLimit, sheet: Paper) -> List<File> {
-  files(pages.paginate(panels.make_panels(list, max_words, sheet), sheet), sheet)
+fn book(
+  list: [Word],
+  max_words: panels.WordLimit,
+  sheet: Paper,
+  has_practice: Bool = false,
+) -> List<File> {
+  files(pages.paginate(panels.make_panels(list, max_words, sheet), sheet), sheet, has_practice)
 }
 
 fn read_pages(saved: [File], stem: Str) -> List<reader.Page> {

@@ -14,7 +14,7 @@ echo 'antidisestablishmentarianism = anti- dis- establish -ment -ary -an -ism' >
 
 expect_sheets() {
   paper=$1
-  "$PROGRAM" words.txt --out "$paper" --paper "$paper" > names 2> err
+  "$PROGRAM" words.txt --out "$paper" --paper "$paper" --practice > names 2> err
 
   # It needs no other file.
   mv "$paper/print.html" "$paper.html"
