@@ -34,6 +34,7 @@ pub type Picture {
   starts: List<(Int, Int)> = [],
   stops: List<(Int, Int)> = [],
   dividers: List<Int> = [],
+  blanks: List<Line> = [],
   writings: List<Writing> = [],
 }
 
@@ -148,6 +149,13 @@ fn Picture.add(edit self, class: Str, element: Str) {
     @lines.push(line)
   } else if class == "divider" {
     @dividers.push(number(element, "y1"))
+  } else if class == "blank" {
+    expect number(element, "y1") == number(element, "y2")
+    @blanks.push(Line {
+      from: number(element, "x1"),
+      to: number(element, "x2"),
+      y: number(element, "y1"),
+    })
   } else if class == "stop" {
     @stops.push((number(element, "cx"), number(element, "cy")))
   } else if class == "start" {
@@ -247,6 +255,36 @@ fn Picture.texts(self, class: Str) -> List<Text> {
 pub fn Picture.title(self) -> Text { @texts("title").join("") }
 
 pub fn Picture.finished_words(self) -> List<Text> { @texts("word") }
+
+pub fn Picture.parts(self) -> List<Text> { @texts("part") }
+
+// It has to be the key's panel with its answers taken out. `finished` are the words on its page.
+pub fn Picture.expect_practice_for(self, key: Picture, finished: [Text]) {
+  expect (@frame, @lines, @starts, @stops) == (key.frame, key.lines, key.starts, key.stops)
+  expect @dividers == key.dividers and @title() == key.title()
+  expect @texts("note")[0] == "Follow the line. Fill in each change. Write the word."
+  expect @texts("note")[1..] == key.texts("note")[1..]
+
+  // Each line is where its word would stand, and ends at the panel's margin of 48 pixels.
+  expect @finished_words().is_empty() and key.blanks.is_empty()
+  expect @blanks == key.writings
+    .filter(writing => writing.class == "word")
+    .map(writing => Line { from: writing.x, to: @frame.right + 1 - 48, y: writing.y })
+  expect @blanks.all(blank => blank.from == @blanks[0].from)
+
+  expect @areas == key.areas.map(area => {
+    (_, outcome) = text_of(area.spans).cut_text(" → ")
+    is_answer = outcome is some(letters) and finished.has(letters)
+    if area.class == "change" or is_answer { Area { ..area, spans: [] } } else { area }
+  })
+}
+
+// Every piece of text in the file, whether it's shown or not.
+pub fn all_text(svg: Str) -> List<Text> {
+  svg.lines()
+    .map(line => line.split('<').map(piece => copy (piece.cut('>').1 else "")).join(""))
+    .filter(text => not text.is_empty())
+}
 
 // The tiles and marks along each path, with an exception's label in brackets.
 pub fn Picture.labels(self) -> List<Text> {

@@ -1,4 +1,5 @@
 // These tests read the pages back from their SVG, and measure them in millimetres.
+import ./entries { Entry }
 import ./layout
 import ./panels
 import ./reader { is_close }
@@ -92,4 +93,100 @@ test "a panel is only shrunk if it's wider than the page, and just enough" {
   width = layout.draw(panels.make_panels(list, 8)[0]).width
   scale = read_pages(book(list, 8, sheet), "page-")[0].panels[0].scale
   expect is_close(scale * F64(width), F64(min(width, space)))
+}
+
+fn expect_practice_to_match_its_key(list: [Word], max_words: panels.WordLimit, sheet: Paper) {
+  saved = book(list, max_words, sheet, has_practice: true)
+  keys = read_pages(saved, "page-")
+  expect saved[..keys.size] == book(list, max_words, sheet)[..keys.size]
+
+  printed = read_pages(saved, "practice-")
+  expect printed.size == keys.size
+  for at, page in printed {
+    key = keys[at]
+    expect page.footer == "Practice {at + 1} of {keys.size}"
+    expect (page.width, page.height, page.panels.size) == (key.width, key.height, key.panels.size)
+    finished = key.panels.flat_map(panel => panel.picture.finished_words())
+    for index, panel in page.panels {
+      answer = key.panels[index]
+      expect reader.Placed { ..panel, picture: answer.picture } == answer
+      panel.picture.expect_practice_for(answer.picture, finished)
+      panel.picture.expect_everything_to_fit()
+    }
+  }
+}
+
+test "a practice page is its answer key, with the answers taken out" (
+  chosen: Samples,
+  max_words: SmallLimit,
+  sheet: Paper,
+) {
+  expect_practice_to_match_its_key(samples.words_of(chosen), max_words, sheet)
+}
+
+test "a panel that's shrunk is shrunk alike for practice" {
+  list: List<Word> = [word("{"m".repeat(50)}ing = {"m".repeat(50)}e -ing"), word("mice = mouse")]
+  expect_practice_to_match_its_key(list, 8, each(Paper.all))
+}
+
+test "a mark only loses its label for a word that's on its own page" {
+  (lines, label) = each(
+    (["production = pro- duce -ion", "duct", "hope"], ""),
+    (["production = pro- duce -ion", "hope", "duct"], "duce → duct"),
+  )
+  list = lines.map(line => word(line))
+  printed = read_pages(book(list, 8, :a4, has_practice: true), "practice-")
+  expect printed[0].panels[0].picture.labels() == ["pro, duce, [{label}], ion"]
+}
+
+fn expect_nothing_to_be_given_away(list: [Word], max_words: panels.WordLimit) {
+  saved = book(list, max_words, :a4, has_practice: true)
+  keys = read_pages(saved, "page-")
+  for at, key in keys {
+    parts = key.panels.flat_map(panel => panel.picture.parts())
+    shown = reader.all_text(saved[keys.size + at].contents)
+      .flat_map(text => text.replace(",", " ").words().map(found => copy found))
+    expect parts.all(part => shown.has(part))
+    for panel in key.panels {
+      for finished in panel.picture.finished_words() {
+        expect parts.has(finished) or not shown.has(finished)
+      }
+    }
+  }
+}
+
+test "no text on a practice page is one of its finished words, unless that's a part" (
+  chosen: Samples,
+  max_words: SmallLimit,
+) {
+  expect_nothing_to_be_given_away(samples.words_of(chosen), max_words)
+}
+
+// Each is spelled with some of a few short pieces, so that one's marks often name another.
+data Jumble { spelling: Picks, prefix: Pick?, base: Pick, suffix: Pick? }
+
+type Pick = Int where 0 <= it <= 3
+type Picks = List<Pick> where 1 <= it.size <= 3
+type Jumbles = List<Jumble> where 1 <= it.size <= 8
+
+test "nor is a word given away among exceptions of every kind" (jumbles: Jumbles) {
+  pieces: List<Text> = ["go", "ed", "win", "e"]
+  list = jumbles.map(jumble => Word(Entry {
+    spelling: jumble.spelling.map(pick => pieces[pick]).join(""),
+    prefixes: [jumble.prefix].filter_map(pick => pick.map(at => pieces[at])),
+    base: pieces[jumble.base],
+    suffixes: [jumble.suffix].filter_map(pick => pick.map(at => pieces[at])),
+  }))
+
+  expect_nothing_to_be_given_away(list, 8)
+}
+
+test "a word isn't given away by a heading, a description or the letters that a mark adds" {
+  lines: List<Str> = each(
+    ["prefix = pre- fix", "suffix = sub- fix", "fixes = fix -s"],
+    ["built = build -ed", "base = basis", "word = ward"],
+    ["nowentby = no -by", "went = go -ed"],
+    ["add = ad- do", "children = child -en"],
+  )
+  expect_nothing_to_be_given_away(lines.map(word), 8)
 }
