@@ -38,3 +38,19 @@ test "$(grep -c '>hyphen<' sheet.svg)" = 200
 awk 'BEGIN { for (i = 0; i < 20000; i++) print i "hopeing = " i "hope -ing" }' > missed.txt
 "$PROGRAM" missed.txt > sheet.svg 2> err
 test "$(grep -c "hoping'" err)" = 20000
+
+# Workbooks, of many families, of one that only the paper splits, and of words that are all shrunk.
+expect_workbook() {
+  count=$1
+  shift
+  rm -rf book
+  "$PROGRAM" "$@" --out book --practice > names 2> err
+  test "$(ls book | wc -l)" = "$(wc -l < names)"
+  test "$(count_paths book/print.html)" = "$count"
+  test "$(grep -c '<line class="blank"' book/print.html)" = "$count"
+}
+
+expect_workbook 20000 many.txt --paper a4
+expect_workbook 20000 family.txt --paper letter --max-words 20000
+expect_workbook 9 deep.txt --paper a4
+test "$(grep -c 'was shrunk' err)" = 9
