@@ -177,3 +177,12 @@ test "a long title doesn't stop a panel from fitting, if its words suit the pape
     }
   }
 }
+
+test "a join has one mark, even where two changes meet there" {
+  (line, labels) = each(
+    ("Impossible = in- possible", "in → Im"),
+    ("co-operate = con- operate", "con → co-"),
+    ("accusing = ad- cause -ing", "d → c, cause → cus"),
+  )
+  expect texts(drawn([line]), :mark).join(", ") == labels
+}
