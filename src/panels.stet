@@ -25,7 +25,9 @@ fn Room.holds_both(self, first: [Word], second: [Word]) -> Bool {
 }
 
 spec fn fits(room: Room, list: [Word]) -> Bool {
-  list.size <= room.max_words and (room.paper is not some(sheet) or layout.suits(sheet, list))
+  if list.size > room.max_words { return false }
+  sheet = room.paper else return true
+  list.size <= Size.max_items() and layout.suits(sheet, list)
 }
 
 // One word can't be split, so it gets a panel even if it's too wide.
@@ -61,7 +63,7 @@ pub fn make_panels(list: [Word], max_words: WordLimit, paper: Paper? = none) -> 
 
   // Words that share a base and an ending are in one panel if they fit. So is a whole family.
   claim every word in list {
-    family = family_of(list, word.base).sorted_by(alphabetical)
+    family = in_order(family_of(list, word.base))
     keeps_together(result.map(panel => panel.words), family, Room { max_words, paper })
   }
 
@@ -83,7 +85,7 @@ pub fn make_panels(list: [Word], max_words: WordLimit, paper: Paper? = none) -> 
     }
 
     invariant every done in families[..at] {
-      keeps_together(panels.map(panel => panel.words), done.value.sorted_by(alphabetical), room)
+      keeps_together(panels.map(panel => panel.words), in_order(done.value), room)
     }
 
     // Without this step, the proof takes a long search.
@@ -152,11 +154,11 @@ fn family_panels(base: Str, family: [Word], room: Room) -> List<Panel> {
   }
 
   claim every word: Word { times_shown(result, word) == times(family, word) }
-  claim keeps_together(result.map(panel => panel.words), family.sorted_by(alphabetical), room)
+  claim keeps_together(result.map(panel => panel.words), in_order(family), room)
   claim every panel in result { list_has_all(family, panel.words) }
   claim every panel in result { fills_a_panel(room, panel.words) }
 
-  sorted = family.sorted_by(alphabetical)
+  sorted = in_order(family)
   shares = split(sorted, room)
   proof paths_differ(shares, family, base)
   List.filled_by(shares.size, index => Panel {
@@ -167,6 +169,9 @@ fn family_panels(base: Str, family: [Word], room: Room) -> List<Panel> {
     blocks: blocks.arrange(shares[index]),
   })
 }
+
+// The order of a panel's words can change its blocks, and so whether it fits on paper.
+fn in_order(family: [Word]) -> List<Word> { family.sorted_by(alphabetical) }
 
 fn alphabetical(word: Word) -> (List<Text>, List<Text>, Text) {
   (letters_of(word.ending()), letters_of(word.prefixes), word.spelling)
