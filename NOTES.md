@@ -65,9 +65,9 @@
 - For sorting and splitting, "effect" has no ending, though it ends in a mark. "mice" has its own.
 - `--out` makes the folder, replaces files of the same name and prints the names. It removes
   nothing, and points out any other SVG files there. A file is named for its base, in lower case.
-- A word that's too wide for the paper by itself has its own panel, after those of the words beside
-  it that fit. It's named once for each panel that's shrunk, with or without `--practice`.
-- On a page, the rules between a panel's blocks run from one of its margins to the other.
+- A word that's too wide for the paper by itself counts as an ending that needs several panels, so it
+  doesn't come between words that could share one. It's named once, with or without `--practice`.
+- On a page, the faint lines that divide a panel run from one of its margins to the other.
 - A practice page gives a word away if it shows the whole word, with the same capitals, and none of
   that page's tiles is that word. So an exception with no arrow, such as "add went", says only
   "exception" if "went" is to be written there. And the heading "prefix" is left off a page that asks

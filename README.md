@@ -11,11 +11,26 @@ Build it with `stet build`, which writes tmp/main. Then:
     tmp/main examples/words.txt > sheet.svg       # every panel on one sheet
     tmp/main examples/words.txt --out panels      # a file for each: panels/hope-1.svg, ...
     tmp/main examples/words.txt --max-words 4 > sheet.svg
+    tmp/main examples/words.txt --out book --paper a4 --practice    # then print book/print.html
     echo 'unhopeful = un- hope -ful' | tmp/main > sheet.svg
 
 Open the files in a web browser. A family with more than 8 words, or `--max-words`, is split by its
 endings. The exit code is 1 for a mistake in the list, 2 for a wrong option or a list that can't be
 read, and 3 if the panels or any other output can't be written.
+
+## A workbook
+`--paper a4` or `--paper letter`, with `--out`, saves landscape pages in place of single panels:
+page-1.svg, page-2.svg and so on. The last file, print.html, has them all and needs no other file.
+Print it from a browser, at a scale of 100%, to get one page to a sheet at its true size.
+
+Panels have 5 pixels to a millimetre, and go down the page 6 mm apart, inside margins of 10 mm. A
+family is split until each panel suits both `--max-words` and the paper. If one word is too wide by
+itself, its panel is shrunk just enough, and the command names it.
+
+`--practice`, with `--paper`, adds practice-1.svg and so on, which come after the pages in
+print.html. The page with the same number is the answer key. Each finished word becomes a line to
+write on, and each regular mark is empty. An exception keeps its label, as in "duce → duct". But if
+that would give away a word on the page, as "mouse → mice" would, it says only "exception".
 
 ## The word list
 Each line is a word, `=`, and its parts. A prefix ends with a hyphen, a suffix begins with one, and
@@ -66,7 +81,8 @@ guess: it names "ageing" and "input", which are right, and misses "openning", wh
 
 ## How far it's checked
 The proofs begin once a line has been read as a word and its parts. They end at the arrangement of
-each panel, before it's drawn. They don't say how long a run takes, or that it has enough memory.
+each panel and its place on a page, and don't cover the drawing. They don't say how long a run
+takes, or that it has enough memory.
 
 **Proved**
 - Each word is in exactly one panel, which is for its base, and has exactly one path there. Every
@@ -81,6 +97,13 @@ each panel, before it's drawn. They don't say how long a run takes, or that it h
   the words in it that share an ending, if they fit. Endings are compared from the base outward, so
   "hopefully" goes with "hopeful", and not with "hopelessly". That a mark at the end of "effect"
   isn't an ending is only tested.
+- With `--paper`, to fit there means to suit the paper too, and every panel of several words is
+  measured as fitting. That this measure agrees with the drawing is only tested.
+- Each panel has one place in the workbook, in order. The places start 10 mm from the top, are 6 mm
+  apart and stay out of the bottom margin, and each is as tall as its panel at the page's width. A
+  new page is only begun when the next panel doesn't fit. That a panel is no taller than a page is
+  checked on every call.
+- A practice page has the same panels as its answer key, at the same heights on the page.
 
 **Only tested**
 - Reading the list, and reporting its mistakes.
@@ -98,7 +121,8 @@ each panel, before it's drawn. They don't say how long a run takes, or that it h
   join. On generated words, the suggested spelling gets no exception and no second warning. The
   picture and the exit code are checked for words that get one.
 - The order of words and panels. That endings which fit in a panel share as few panels as that order
-  allows, and that two such panels are as even as they can be, is tried on small families.
+  allows, and that two such panels are as even as they can be, is tried on small families. On
+  paper, that's tried where each word adds one row.
 - The picture. A separate reader follows every line of the SVG, applies the marks as they're worded,
   and compares each path's spelling, parts and exceptions with the list. It checks that each
   finished word is beside its own dot, that tiles keep apart, and that each text stays inside its
@@ -106,8 +130,15 @@ each panel, before it's drawn. They don't say how long a run takes, or that it h
   é, apostrophes and hyphens.
 - Saving. The same reader reads the printed sheet and the saved files, for generated lists. A
   script checks that output which is lost to a full disk gives exit code 3.
+- The pages. The reader checks their size, their numbers, and each panel's paths, place and width,
+  for generated lists. It checks that only a panel of one word is shrunk, and just enough. A script
+  has Chromium print print.html, if it's installed, and counts and measures the sheets.
+- What a practice page shows. The reader compares it with its key, shape by shape. That none of its
+  text, shown or not, is one of its finished words, unless that's a part, is tried on examples and
+  on generated lists. NOTES.md says which fixed wording isn't counted.
 
 **Not checked**
+- Printing from any browser but Chromium, or on a real printer.
 - Whether a word is spelled correctly, or its parts are the true ones. A misspelling that fits a
   pattern, or misses a change outside the five rules above, gets no warning.
 - The width of other letters, or of any text in Verdana. The estimates are meant to be generous, but
