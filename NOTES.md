@@ -7,9 +7,9 @@
   README.md lists them.
 - It doesn't say when a family is large. Here that's more than 8 words, unless the user says
   otherwise. A word's "ending" is its suffixes, compared from the base outward.
-- Does a practice page's fixed wording give a word away? With `exception = except -ion` on the page,
-  another word's mark still says "exception", as the workbook's ticket asks. The instruction, the
-  page's number and a title's "(2 of 4)" stay too. Here they don't count against rule 9.
+- What should a practice page show of a meaning that holds one of its finished words, as in
+  `hope: to be hopeful`? The ticket shows a meaning as typed, but rule 9 comes first. So that word
+  alone becomes blanks, "to be _______", and the answer page has the whole meaning.
 
 ## Rules that must always hold
 1. Every word that I entered can be read across exactly one panel. In a workbook, that's on exactly
@@ -28,7 +28,11 @@
 7. A warning never changes a panel or the exit code.
 8. No panel on a page is cut, overlaps another or enters a margin.
 9. A practice page never gives away one of its finished words, even in hidden text or to a screen
-   reader, unless that word is itself a part.
+   reader, unless that word is itself a part. The owner has settled that the program's fixed wording
+   doesn't count: a mark's "exception", the instruction, the page's number and a title's "(2 of 4)".
+10. A meaning is only ever shown on its own base's panels.
+11. A meaning never adds, removes or changes a word, a mark or a warning about spelling.
+12. A list with no meanings gives the same output as it did before there were meanings.
 
 ## Other rules that a user would notice
 - Every mistake in a list is reported with its line, and then nothing is drawn. A list with no words
@@ -73,3 +77,15 @@
   "exception" if "went" is to be written there. And the heading "prefix" is left off a page that asks
   for `prefix = pre- fix`.
 - A screen reader is told only the base of a practice panel, and not its list of words.
+- A colon in a comment gives no meaning. A `#` with no space before it is part of a meaning, as in
+  `sharp: as in C# or F#`.
+- A meaning's base is read as a word's is, with accents normalized and an en dash as a hyphen. The
+  meaning itself is kept as typed, with its dashes and the spaces inside it.
+- A meaning is counted and compared with its accents normalized, so "é" is one character however it
+  was typed. It may hold any kind of space, but no tab or other hidden character.
+- A base's first meaning stands, and each later one that differs is a mistake. A line with a mistake
+  gives no word, so a meaning for a base that only that line has is reported too.
+- A meaning's 44 pixels count toward fitting the paper, so it can split a family or move a panel to
+  the next page. Rule 9 then goes by the words that end up on each page.
+- A meaning gives a word away in any capitals, since it may begin with one, and beside any
+  punctuation, as in "(Hopeful's)". That goes for every word on the page, of whichever family.
