@@ -1,9 +1,14 @@
 // Reads the word list that a student or her tutor types. Each line is a word and its parts, with
-// hyphens on the prefixes and suffixes as in a dictionary: `unhopeful = un- hope -ful`.
+// hyphens on the prefixes and suffixes as in a dictionary: `unhopeful = un- hope -ful`. Or it
+// says what a base means: `duce: to lead or bring`.
 import unicode
 
 // Both lists are in reading order, and their parts have no hyphens. Only the base may hold some.
 pub data Entry { spelling: Text, prefixes: List<Text>, base: Text, suffixes: List<Text> }
+
+pub data Meaning { base: Text, text: Text }
+
+const max_meaning_length = 45
 
 pub type Mistake =
   | no_equals_sign
@@ -15,8 +20,13 @@ pub type Mistake =
   | two_bases(Text, Text)
   | prefix_after_base(Text)
   | suffix_before_base(Text)
+  | not_one_base
+  | empty_meaning
+  | long_meaning(Int)
+  | unprintable_meaning(Char)
 
 const example = "as in: unhopeful = un- hope -ful"
+const meaning_example = "as in: duce: to lead or bring"
 
 pub fn Mistake.message(self) -> Text {
   match self {
@@ -31,6 +41,11 @@ pub fn Mistake.message(self) -> Text {
       "'{first}' and '{second}' can't both be the base. Give one a hyphen, {example}"
     :prefix_after_base(part) => "the prefix '{part}' has to come before the base"
     :suffix_before_base(part) => "the suffix '{part}' has to come after the base"
+    :not_one_base => "put one base before the colon, {meaning_example}"
+    :empty_meaning => "put a meaning after the colon, {meaning_example}"
+    :long_meaning(length) =>
+      "a meaning can have at most {max_meaning_length} characters, and this has {length}"
+    :unprintable_meaning(c) => "a meaning can't contain {describe(c)}"
   }
 }
 
@@ -47,10 +62,45 @@ fn ends_a_line(c: Char) -> Bool {
   c is '\r' | '\u{b}' | '\u{c}' | '\u{85}' | '\u{2028}' | '\u{2029}'
 }
 
-// Returns none for a line that's blank or only a comment.
+// Word processors turn a hyphen after a space into a dash, and may store accents separately.
+fn normalized(text: Str) -> Text { unicode.nfc(unicode.trim(text)).replace("–", "-") }
+
+// Returns none unless the line has a colon before any equals sign or comment.
+pub fn parse_meaning(line: Str) -> Meaning? {
+  if not line.has(':') { return none }
+  (before, some(after)) = before_comment(line).cut(':') else return none
+  if before.has('=') { return none }
+
+  name = normalized(before)
+  [base] = unicode.words(name) else fail Mistake.not_one_base
+  check_characters(base)
+
+  text = unicode.trim(after)
+  for c in text.chars {
+    is_allowed = unicode.is_printable(c) or unicode.category(c) == :space_separator
+    if not is_allowed { fail Mistake.unprintable_meaning(c) }
+  }
+
+  length = unicode.nfc(text).char_count()
+  if length == 0 { fail Mistake.empty_meaning }
+  if length > max_meaning_length { fail Mistake.long_meaning(length) }
+  Meaning { base, text }
+}
+
+// A meaning may hold a # with no space before it, as in "C#", and go on after that.
+fn before_comment(line: Str) -> Str {
+  var is_after_space = true
+  for (at, c) in unicode.char_indices(line) {
+    if c == '#' and is_after_space { return line.first_bytes(at) }
+    is_after_space = c.is_space()
+  }
+
+  line
+}
+
+// Reads a line that gives no meaning. Returns none if it's blank or only a comment.
 pub fn parse_line(line: Str) -> Entry? {
-  // Word processors turn a hyphen after a space into a dash, and may store accents separately.
-  text = unicode.nfc(unicode.trim(without_comment(line))).replace("–", "-")
+  text = normalized(without_comment(line))
   if text.is_empty() { return none }
 
   (before, after) = text.cut('=')

@@ -89,3 +89,45 @@ test "no ASCII character silently cuts a line short" {
 }
 
 test "no other character silently cuts a line short" (c: Char) { expect_kept_or_refused(c) }
+
+test "a meaning is the rest of its line, without a comment or the spaces at its ends" {
+  line = each("duce: to lead", "duce:to lead", " duce\u{a0}:\tto lead\t# week 3: a = b")
+  expect parse_meaning(line) == Meaning { base: "duce", text: "to lead" }
+}
+
+test "a colon after an equals sign, or in a comment, gives no meaning" {
+  line = each("", "hope", "hope = hope: to wish", "# hope: to wish", "hope  # note: a base")
+  expect parse_meaning(line) is none
+}
+
+test "a meaning is kept as typed" {
+  text = each("a: b = c", "as in C# or F#", "1–2,  or\u{a0}3", "cafe\u{301}", "<b> & \"c\"", "?")
+  expect parse_meaning("hope: {text} # a comment")?.text == text
+}
+
+test "a meaning's base is read as a word's is" {
+  typed = each("x–ray", "cafe\u{301}", "Polish")
+  expect parse_meaning("{typed}: a thing")?.base == parse_line("{typed} = {typed}")?.base
+}
+
+test "a meaning has at most 45 characters, however many bytes they take" {
+  letter = each("a", "é", "e\u{301}", "語")
+  expect parse_meaning("a:  {letter.repeat(45)}  # fits")?.text == letter.repeat(45)
+  expect parse_meaning("a: {letter.repeat(46)}") fails :long_meaning(46)
+}
+
+test "each mistake in a meaning's line is named" {
+  expect parse_meaning(each("lyse:", "lyse: \t", "lyse:  # to look up")) fails :empty_meaning
+  expect parse_meaning(each(": to lead", "pro- duce: to make")) fails :not_one_base
+  expect parse_meaning("duce\u{200b}: to lead") fails :bad_character('\u{200b}')
+  hidden = each('\t', '\u{0}', '\u{7f}', '\u{200b}', '\u{202e}', '\u{ffff}')
+  expect parse_meaning("duce: to{hidden}lead") fails :unprintable_meaning(hidden)
+}
+
+test "any text gives a mistake, or a meaning that's a piece of it" (text: Text) {
+  meaning = parse_meaning("hope:{text}") catch _ { return }
+  expect meaning is some(found)
+    and found.base == "hope"
+    and found.text != ""
+    and text.contains(found.text)
+}
