@@ -3,6 +3,7 @@
 // The base is in the middle, with a wing of prefixes to its left and one of suffixes to its right.
 // Each chain of affixes has a row, and an affix that several rows share is one tall tile. Every
 // link is horizontal, so no two cross. The finished words are on the far right.
+import unicode
 import ./blocks { Block }
 import ./changes { Side }
 import ./marks { Mark }
@@ -13,8 +14,12 @@ import ./svg { Anchor, Drawing, Fill, Rect, Shape, Span }
 import ./words { Chain, Word }
 
 const margin = 48
+const instruction_y = 112
 const headings_y = 168
 const header_height = 216
+
+// a meaning takes the instruction's place, and moves it all this far down
+const meaning_height = 44
 const row_height = 88
 const word_height = 56
 const word_gap = 44  // between the stops and the finished words
@@ -131,16 +136,16 @@ fn Band.tile(
   ]
 }
 
-fn Wing.headings(self, hidden: Answers?) -> List<Shape> {
+fn Wing.headings(self, y: Int, hidden: Answers?) -> List<Shape> {
   @columns
     .filter(column => column.far > column.near)
-    .flat_map(column => heading(@side.name, @x((column.near + column.far) / 2), :middle, hidden))
+    .flat_map(column => heading(@side.name, @x((column.near + column.far) / 2), y, :middle, hidden))
 }
 
 // "prefix" may be one of the words that she has to write.
-fn heading(text: Str, x: Int, anchor: Anchor, hidden: Answers?) -> List<Shape> {
+fn heading(text: Str, x: Int, y: Int, anchor: Anchor, hidden: Answers?) -> List<Shape> {
   if hidden is some(answers) and answers.are_given_away_by(text) { return [] }
-  [:writing(x, headings_y, anchor, :note, note(text))]
+  [:writing(x, y, anchor, :note, note(text))]
 }
 
 fn Wing.shapes(
@@ -194,7 +199,7 @@ fn Wing.shapes(
 // Where things go across a panel. `width` is what they need, with the margins but not the title.
 data Plan { left: Wing, right: Wing, words_x: Int, width: Int }
 
-fn plan(base: Str, list: [Word]) -> Plan {
+fn plan(base: Str, list: [Word], meaning: Text?) -> Plan {
   prefix_columns = measure_columns(:prefix, base, list.map(word => word.prefixes))
   suffix_columns = measure_columns(:suffix, base, list.map(word => word.suffixes))
   left = Wing { side: :prefix, edge: margin + 10 + reach(prefix_columns), columns: prefix_columns }
@@ -207,7 +212,16 @@ fn plan(base: Str, list: [Word]) -> Plan {
     width = max(width, words_x + svg.text_width(finished(word), :word) + margin)
   }
 
+  // An accent that was typed separately takes no room of its own.
+  if meaning is some(text) {
+    width = max(width, 2 * margin + svg.text_width([Span { text: unicode.nfc(text) }], :meaning))
+  }
+
   Plan { left, right, words_x, width }
+}
+
+fn room_for(meaning: Text?) -> Int {
+  if meaning is none { 0 } else { meaning_height }
 }
 
 fn block_height(block: Block) -> Int {
@@ -219,32 +233,38 @@ fn block_height(block: Block) -> Int {
 // Its title isn't known until the family has been split, and doesn't matter. A panel of several
 // words has its base's letters twice, and an affix or a mark, so it only has a title that's wider
 // than that if it's narrower than any paper, or if its family has millions of panels.
-pub fn suits(sheet: Paper, list: [Word]) -> Bool {
-  height = header_height + blocks.arrange(list).sum(block => block_height(block) + block_gap)
+pub fn suits(sheet: Paper, list: [Word], meaning: Text?) -> Bool {
+  height = header_height
+    + room_for(meaning)
+    + blocks.arrange(list).sum(block => block_height(block) + block_gap)
   height * paper.pixel <= sheet.inner_height()
-    and plan(list[0].base, list).width * paper.pixel <= sheet.inner_width()
+    and plan(list[0].base, list, meaning).width * paper.pixel <= sheet.inner_width()
 }
 
 // For a practice page, `hidden` has that page's answers. They change nothing's size or place, so
 // `min_width` has to leave room for the longer instruction.
 pub fn draw(panel: Panel, min_width: Int = 0, hidden: Answers? = none) -> Drawing {
-  Plan { left, right, words_x, width: body_width } = plan(panel.base, panel.words)
+  Plan { left, right, words_x, width: body_width } = plan(panel.base, panel.words, panel.meaning)
   base_width = right.edge - left.edge
   title = title_of(panel)
   width = max(min_width, max(body_width, 2 * margin + svg.text_width(title, :title)))
 
-  advice = if hidden is none { instruction } else { practice_instruction }
-  var shapes: List<Shape> = [
-    :writing(margin, 62, :start, :title, title),
-    :writing(margin, 112, :start, :note, note(advice)),
-  ]
+  var shapes: List<Shape> = [:writing(margin, 62, :start, :title, title)]
+  if panel.meaning is some(text) {
+    shapes.push(:writing(margin, instruction_y, :start, :meaning, [Span { text }]))
+  }
 
-  shapes.append(heading("base", left.edge + base_width / 2, :middle, hidden))
-  shapes.append(heading("word", words_x, :start, hidden))
-  shapes.append(left.headings(hidden) + right.headings(hidden))
+  shift = room_for(panel.meaning)
+  advice = if hidden is none { instruction } else { practice_instruction }
+  shapes.push(:writing(margin, instruction_y + shift, :start, :note, note(advice)))
+
+  heading_y = headings_y + shift
+  shapes.append(heading("base", left.edge + base_width / 2, heading_y, :middle, hidden))
+  shapes.append(heading("word", words_x, heading_y, :start, hidden))
+  shapes.append(left.headings(heading_y, hidden) + right.headings(heading_y, hidden))
 
   word_for = Map.of(panel.words, word => ((word.prefixes, word.suffixes), finished(word)))
-  var top = header_height
+  var top = header_height + shift
   for block in panel.blocks {
     height = block_height(block)
     shapes.push(:divider(margin, width - margin, top - block_gap / 2))

@@ -1,7 +1,7 @@
 import ./dejavu
 import ./entries { Entry }
 import ./reader { Reading }
-import ./samples { Nonsense, Sample, word }
+import ./samples { Glossary, Nonsense, Sample, word }
 
 fn drawn(lines: [Str]) -> Drawing { draw(panels.make_panels(lines.map(word), 8)[0]) }
 
@@ -150,15 +150,17 @@ test "words of very different widths fit in one panel" (stem: Stretch, family: U
 // The space inside the margins, in whole pixels.
 fn expect_to_suit_if_its_drawing_fits(panel: Panel) {
   drawing = draw(panel)
-  expect suits(:a4, panel.words) == (drawing.width <= 1385 and drawing.height <= 950)
-  expect suits(:letter, panel.words) == (drawing.width <= 1297 and drawing.height <= 979)
+  expect suits(:a4, panel.words, panel.meaning) == (drawing.width <= 1385 and drawing.height <= 950)
+  expect suits(:letter, panel.words, panel.meaning)
+    == (drawing.width <= 1297 and drawing.height <= 979)
 }
 
 test "words suit a paper if their panel's drawing fits on it" (
   chosen: List<Sample>,
   max_words: SmallLimit,
+  glossary: Glossary,
 ) {
-  for panel in panels.make_panels(samples.words_of(chosen), max_words) {
+  for panel in panels.make_panels(samples.words_of(chosen), max_words, none, glossary.meanings()) {
     expect_to_suit_if_its_drawing_fits(panel)
   }
 }
@@ -171,8 +173,8 @@ test "a long title doesn't stop a panel from fitting, if its words suit the pape
       list: List<Word> = [word(base), word(line)]
       title = [Span { text: base, is_bold: true }, Span { text: " (99999 of 99999)" }]
       title_width = 2 * margin + svg.text_width(title, :title)
-      if suits(:a4, list) { expect title_width <= 1385 }
-      if suits(:letter, list) { expect title_width <= 1297 }
+      if suits(:a4, list, none) { expect title_width <= 1385 }
+      if suits(:letter, list, none) { expect title_width <= 1297 }
       expect_to_suit_if_its_drawing_fits(panels.make_panels(list, 8)[0])
     }
   }
@@ -185,4 +187,49 @@ test "a join has one mark, even where two changes meet there" {
     ("accusing = ad- cause -ing", "d → c, cause → cus"),
   )
   expect texts(drawn([line]), :mark).join(", ") == labels
+}
+
+fn panel_of_hope(meaning: Text) -> Panel {
+  panels.make_panels([word("hoping = hope -ing")], 8, none, Map.of_pairs([("hope", meaning)]))[0]
+}
+
+test "a meaning makes a panel 44 pixels taller, and no wider if it's short" {
+  plain = drawn(["hoping = hope -ing"])
+  drawing = draw(panel_of_hope("to wish for"))
+  expect (drawing.width, drawing.height) == (plain.width, plain.height + 44)
+  expect texts(drawing, :meaning) == ["to wish for"] and texts(plain, :meaning).is_empty()
+}
+
+test "a meaning of any one character is shown as typed, inside a panel that suits any paper" {
+  meaning = "{each(dejavu.characters.char_list())}".repeat(each(1, 45))
+  panel = panel_of_hope(meaning)
+  picture = reader.pictures(svg.document([draw(panel)]))[0]
+  expect picture.meaning() == meaning
+  picture.expect_everything_to_fit()
+  expect draw(panel).width <= 1297
+}
+
+test "an accent in a meaning takes the same room however it was typed" {
+  expect draw(panel_of_hope("e\u{301}".repeat(45))).width
+    == draw(panel_of_hope("é".repeat(45))).width
+}
+
+test "a meaning is on all of its base's panels and no others, and changes no path or mark" (
+  chosen: List<Sample>,
+  max_words: SmallLimit,
+  glossary: Glossary,
+) {
+  list = samples.words_of(chosen) + [word("Pose")]
+  meanings = glossary.meanings()
+  plain = reader.pictures(svg.document(panels.make_panels(list, max_words).map(draw)))
+  pictures =
+    reader.pictures(svg.document(panels.make_panels(list, max_words, none, meanings).map(draw)))
+  expect pictures.size == plain.size
+  for at, picture in pictures {
+    expect picture.meaning() == meanings.get(picture.title().cut(' ').0)
+    expect picture.labels() == plain[at].labels()
+    expect picture.finished_words() == plain[at].finished_words()
+    picture.expect_words_beside_their_dots()
+    picture.expect_everything_to_fit()
+  }
 }

@@ -8,13 +8,14 @@ import ./words { Affix, Word }
 
 pub type WordLimit = Int where it >= 1, "has to be at least 1"
 
-// What one panel has to suit. With no paper, it can be of any size.
-data Room { max_words: WordLimit, paper: Paper? }
+// What one of a family's panels has to suit. With no paper, it can be of any size. The family's
+// meaning takes up some of the paper.
+data Room { max_words: WordLimit, paper: Paper?, meaning: Text? }
 
 fn Room.holds(self, list: [Word]) -> Bool {
   claim result == fits(self, list)
 
-  list.size <= @max_words and (@paper is not some(sheet) or layout.suits(sheet, list))
+  list.size <= @max_words and (@paper is not some(sheet) or layout.suits(sheet, list, @meaning))
 }
 
 // This only copies the words if they have to be measured.
@@ -27,7 +28,7 @@ fn Room.holds_both(self, first: [Word], second: [Word]) -> Bool {
 spec fn fits(room: Room, list: [Word]) -> Bool {
   if list.size > room.max_words { return false }
   sheet = room.paper else return true
-  list.size <= Size.max_items() and layout.suits(sheet, list)
+  list.size <= Size.max_items() and layout.suits(sheet, list, room.meaning)
 }
 
 // One word can't be split, so it gets a panel even if it's too wide.
@@ -38,6 +39,7 @@ spec fn fills_a_panel(room: Room, list: [Word]) -> Bool {
 // This is panel `number`, counted from 1, of the `count` that its family has.
 pub type Panel {
   pub readonly base: Text,
+  pub readonly meaning: Text?,
   pub readonly number: Int,
   pub readonly count: Int,
   pub readonly words: List<Word>,
@@ -50,7 +52,12 @@ pub type Panel {
   claim blocks.has_no_path_twice(@blocks)
 
 // Families stay in the order in which they were entered. A repeated word is shown once.
-pub fn make_panels(list: [Word], max_words: WordLimit, paper: Paper? = none) -> List<Panel> {
+pub fn make_panels(
+  list: [Word],
+  max_words: WordLimit,
+  paper: Paper? = none,
+  meanings: Map<Text, Text> = Map(),
+) -> List<Panel> {
   claim every word in list {
     any panel in result { panel.words.has(word) }
   }
@@ -59,15 +66,17 @@ pub fn make_panels(list: [Word], max_words: WordLimit, paper: Paper? = none) -> 
   claim every word in list { times_shown(result, word) == 1 }
   claim every panel in result { list_has_all(list, panel.words) }
   claim every panel in result { 1 <= panel.words.size <= max_words }
-  claim every panel in result { fills_a_panel(Room { max_words, paper }, panel.words) }
+  claim every panel in result {
+    fills_a_panel(Room { max_words, paper, meaning: panel.meaning }, panel.words)
+  }
 
   // Words that share a base and an ending are in one panel if they fit. So is a whole family.
   claim every word in list {
     family = in_order(family_of(list, word.base))
-    keeps_together(result.map(panel => panel.words), family, Room { max_words, paper })
+    room = Room { max_words, paper, meaning: meanings.get(word.base) }
+    keeps_together(result.map(panel => panel.words), family, room)
   }
 
-  room = Room { max_words, paper }
   by_base = Set.of(list).keys().group_by(word => word.base)
   families = by_base.entry_list()
   proof families_hold_each_word_once(list, by_base)
@@ -85,11 +94,13 @@ pub fn make_panels(list: [Word], max_words: WordLimit, paper: Paper? = none) -> 
     }
 
     invariant every done in families[..at] {
-      keeps_together(panels.map(panel => panel.words), in_order(done.value), room)
+      its_room = Room { max_words, paper, meaning: meanings.get(done.key) }
+      keeps_together(panels.map(panel => panel.words), in_order(done.value), its_room)
     }
 
     // Without this step, the proof takes a long search.
     prove list_has_all(list, family.value)
+    room = Room { max_words, paper, meaning: meanings.get(family.key) }
     more = family_panels(family.key, family.value, room)
     proof more_panels_keep_together(panels, more, room)
     panels.append(more)
@@ -163,6 +174,7 @@ fn family_panels(base: Str, family: [Word], room: Room) -> List<Panel> {
   proof paths_differ(shares, family, base)
   List.filled_by(shares.size, index => Panel {
     base,
+    meaning: room.meaning,
     number: index + 1,
     count: shares.size,
     words: shares[index],

@@ -1,4 +1,4 @@
-import ./samples { Sample, word }
+import ./samples { Glossary, Sample, word }
 
 // Each panel as "base number/count: words".
 fn divided(lines: [Str], max_words: WordLimit, paper: Paper? = none) -> List<Text> {
@@ -135,6 +135,13 @@ test "eight rows fit on Letter, and are split evenly on A4" {
   expect panel_sizes(List.filled(8, 1), 8, :a4) == [4, 4]
 }
 
+test "a meaning leaves room for seven rows on either paper" {
+  (rows, sizes): (Int, List<Int>) = each((7, [7]), (8, [4, 4]))
+  list = List.filled_by(rows, row => word("do{row} = do -{row}"))
+  found = make_panels(list, 8, each(Paper.all), Map.of_pairs([("do", "to act")]))
+  expect found.map(panel => panel.words.size) == sizes
+}
+
 test "on paper, panels of words that needn't stay together are as few and as even as they can be" {
   count = each(1..=24)
   max_words = each(3, 8, 100)
@@ -168,8 +175,8 @@ test "a family that fits isn't split, even if it wouldn't fit without one of its
 }
 
 // This goes by the whole drawing, and by the space inside the margins in pixels.
-fn is_drawn_within(sheet: Paper, list: [Word]) -> Bool {
-  drawing = layout.draw(make_panels(list, list.size)[0])
+fn is_drawn_within(sheet: Paper, list: [Word], meanings: Map<Text, Text>) -> Bool {
+  drawing = layout.draw(make_panels(list, list.size, none, meanings)[0])
   match sheet {
     :a4 => drawing.width <= 1385 and drawing.height <= 950
     :letter => drawing.width <= 1297 and drawing.height <= 979
@@ -183,12 +190,14 @@ test "on paper, each word is in one panel that fits, with all that share an endi
   chosen: Samples,
   max_words: PaperLimit,
   sheet: Paper,
+  glossary: Glossary,
 ) {
   list = Set.of(samples.words_of(chosen)).keys()
-  panels = make_panels(list, max_words, sheet)
+  meanings = glossary.meanings()
+  panels = make_panels(list, max_words, sheet, meanings)
   for panel in panels {
     expect panel.words.size <= max_words
-    expect panel.words.size == 1 or is_drawn_within(sheet, panel.words)
+    expect panel.words.size == 1 or is_drawn_within(sheet, panel.words, meanings)
     expect panel.count == panels.count(other => other.base == panel.base)
   }
 
@@ -201,7 +210,7 @@ test "on paper, each word is in one panel that fits, with all that share an endi
       })
 
       if not relatives.all(other => panel.words.has(other)) {
-        expect relatives.size > max_words or not is_drawn_within(sheet, relatives)
+        expect relatives.size > max_words or not is_drawn_within(sheet, relatives, meanings)
       }
     }
   }

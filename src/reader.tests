@@ -47,6 +47,15 @@ fn number(element: Str, name: Str) -> Int {
   between(element, " {name}=\"", "\"").to_int() else panic("no {name} in {element}")
 }
 
+fn unescaped(text: Str) -> Text {
+  text
+    .replace("&#39;", "'")
+    .replace("&quot;", "\"")
+    .replace("&lt;", "<")
+    .replace("&gt;", ">")
+    .replace("&amp;", "&")
+}
+
 fn text_of(spans: [Span]) -> Text { spans.map(span => span.text).join("") }
 
 fn bold_of(spans: [Span]) -> Text { text_of(spans.filter(span => span.is_bold)) }
@@ -167,7 +176,7 @@ fn Picture.add(edit self, class: Str, element: Str) {
 
 fn Picture.add_text(edit self, class: Str, element: Str) {
   spans = element.split_text("<tspan").list()[1..].map(piece => Span {
-    text: between(piece, ">", "<").replace("&#39;", "'"),
+    text: unescaped(between(piece, ">", "<")),
     is_bold: piece.contains("\"bold\""),
   })
 
@@ -253,6 +262,20 @@ fn Picture.texts(self, class: Str) -> List<Text> {
 }
 
 pub fn Picture.title(self) -> Text { @texts("title").join("") }
+
+// It has to be between the title and the instruction, in letters as large as a mark's.
+pub fn Picture.meaning(self) -> Text? {
+  if @texts("meaning").is_empty() { return none }
+  [title, meaning, instruction, ..] = @writings.sorted_by(writing => writing.y) else {
+    panic("the panel is incomplete")
+  }
+
+  expect (title.class, meaning.class, instruction.class) == ("title", "meaning", "note")
+  expect text_of(instruction.spans).contains("Follow the line")
+  expect title.bounds.bottom < meaning.bounds.top and meaning.bounds.bottom < instruction.bounds.top
+  expect @texts("meaning").size == 1 and meaning.size == 21 and meaning.x == title.x
+  text_of(meaning.spans)
+}
 
 pub fn Picture.finished_words(self) -> List<Text> { @texts("word") }
 

@@ -43,6 +43,19 @@ pub fn Sample.line(self) -> Text { "{@spelling()} = {@start.parts} {@ending.part
 
 pub fn words_of(samples: [Sample]) -> List<Word> { samples.map(sample => word(sample.line())) }
 
+// Which of the samples' two bases have a meaning.
+pub data Glossary { has_pose: Bool, has_pat: Bool }
+
+pub fn Glossary.meanings(self) -> Map<Text, Text> {
+  var meanings = Map<Text, Text>()
+  if @has_pose { meanings["pose"] = "to place" }
+  if @has_pat {
+    meanings["pat"] = "to tap <gently> & \"often\", as on a dog's head"
+  }
+
+  meanings
+}
+
 // Few letters, so that parts and spellings overlap and patterns apply.
 pub type Letter = e | y | i | n | p | s | accented
 pub type Letters = List<Letter> where 1 <= it.size <= 6

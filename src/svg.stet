@@ -10,6 +10,7 @@ pub table Font | size: Int {
   part         | 30
   word         | 28
   mark         | 21
+  meaning      | 21
   note         | 17
 }
 
@@ -141,7 +142,8 @@ fn element(shape: Shape) -> Html {
 
       """
     :writing(x, y, anchor, font, spans) => {
-      pieces: List<Html> = spans.map(span_element)
+      // A viewer would show a run of spaces as one, and only a meaning can have such a run.
+      pieces: List<Html> = spans.map(span => span_element(span, keeps_spaces: font == :meaning))
       """
         <text class="{font.name}" x="{x}" y="{baseline(y, font)}" text-anchor="{anchor.name}" font-size="{font.size}" letter-spacing="3">{pieces}</text>
 
@@ -173,7 +175,11 @@ fn element(shape: Shape) -> Html {
 // Not every viewer can center text vertically, so the baseline is worked out here.
 fn baseline(middle: Int, font: Font) -> Int { middle + font.size / 3 }
 
-fn span_element(span: Span) -> Html {
+fn span_element(span: Span, keeps_spaces: Bool) -> Html {
   weight = if span.is_bold { "bold" } else { "normal" }
-  "<tspan fill=\"{span.ink.color}\" font-weight=\"{weight}\">{span.text}</tspan>"
+  if keeps_spaces {
+    "<tspan fill=\"{span.ink.color}\" font-weight=\"{weight}\" xml:space=\"preserve\">{span.text}</tspan>"
+  } else {
+    "<tspan fill=\"{span.ink.color}\" font-weight=\"{weight}\">{span.text}</tspan>"
+  }
 }

@@ -19,6 +19,12 @@ test "text can't become markup" {
   expect sheet.count("&lt;b&gt;&amp;") == 2 and not sheet.contains("<b>")
 }
 
+test "a meaning keeps the spaces inside it" {
+  shapes: List<Shape> = [:writing(5, 6, :start, :meaning, [Span { text: "to  wish" }])]
+  sheet = document([Drawing { description: "hope", width: 300, height: 100, shapes }])
+  expect sheet.contains(` xml:space="preserve">to  wish</tspan>`)
+}
+
 test "wide, bold and large letters get more room" {
   plain = text_width([Span { text: "hope" }], :word)
   expect text_width([Span { text: "lilt" }], :word) < plain
