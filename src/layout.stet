@@ -242,7 +242,7 @@ pub fn suits(sheet: Paper, list: [Word], meaning: Text?) -> Bool {
 }
 
 // For a practice page, `hidden` has that page's answers. They change nothing's size or place, so
-// `min_width` has to leave room for the longer instruction.
+// `min_width` has to leave room for the longer instruction, and for a meaning with blanks.
 pub fn draw(panel: Panel, min_width: Int = 0, hidden: Answers? = none) -> Drawing {
   Plan { left, right, words_x, width: body_width } = plan(panel.base, panel.words, panel.meaning)
   base_width = right.edge - left.edge
@@ -250,7 +250,8 @@ pub fn draw(panel: Panel, min_width: Int = 0, hidden: Answers? = none) -> Drawin
   width = max(min_width, max(body_width, 2 * margin + svg.text_width(title, :title)))
 
   var shapes: List<Shape> = [:writing(margin, 62, :start, :title, title)]
-  if panel.meaning is some(text) {
+  if panel.meaning is some(meaning) {
+    text = if hidden is some(answers) { answers.clue(meaning) } else { meaning }
     shapes.push(:writing(margin, instruction_y, :start, :meaning, [Span { text }]))
   }
 

@@ -37,3 +37,44 @@ test "an exception with no arrow loses its label if it adds a finished word that
   expect label_on_page(["no-went-by = no -by", "went = go -ed"]) == ""
   expect label_on_page(["nowentby = no -by", "went"]) == "add went"
 }
+
+fn clue_on_page(meaning: Str) -> Text {
+  lines: List<Str> = [
+    "hope",
+    "hopeful = hope -ful",
+    "x-rays = x-ray -s",
+    "cafés = café -s",
+    "can't = can -'t",
+  ]
+  Answers(lines.map(word)).clue(meaning)
+}
+
+test "a meaning with no word to write in it is the clue, as typed" {
+  meaning = each("to hope", "hopefully, unhopeful", "an x–ray", "a  cafe\u{301}", "hopeful2", "x")
+  expect clue_on_page(meaning) == meaning
+}
+
+test "a word to write is blanked out of a meaning, whatever is beside it" {
+  (before, after) = each(
+    ("", ""),
+    ("to be ", " of it"),
+    ("(", ")"),
+    ("\"", ",\""),
+    ("'", "'s"),
+    ("un-", "—or not"),
+    ("glad/", "…"),
+    ("so\u{a0}", "."),
+  )
+  expect clue_on_page("{before}hopeful{after}") == "{before}_______{after}"
+}
+
+test "a word is blanked however it was typed, and each time" {
+  expect clue_on_page("Hopeful, HOPEFUL hopeful") == "_______, _______ _______"
+  expect clue_on_page(each("x-rays", "X–rays", "x rays", "x\u{2011}rays")) == "______"
+  expect clue_on_page(each("cafés", "cafe\u{301}s", "CAFÉS", "can't", "can’t")) == "_____"
+}
+
+test "words that overlap in a meaning are both blanked" {
+  list = ["a-b = a -b", "b-c = b -c"].map(word)
+  expect Answers(list).clue("a-b-c d") == "_____ d"
+}

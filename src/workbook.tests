@@ -3,7 +3,7 @@ import ./entries { Entry }
 import ./layout
 import ./panels
 import ./reader { is_close }
-import ./samples { Sample, word }
+import ./samples { Glossary, Sample, word }
 import ./words { Word }
 
 fn book(
@@ -11,8 +11,10 @@ fn book(
   max_words: panels.WordLimit,
   sheet: Paper,
   has_practice: Bool = false,
+  meanings: Map<Text, Text> = Map(),
 ) -> List<File> {
-  files(pages.paginate(panels.make_panels(list, max_words, sheet), sheet), sheet, has_practice)
+  all_panels = panels.make_panels(list, max_words, sheet, meanings)
+  files(pages.paginate(all_panels, sheet), sheet, has_practice)
 }
 
 fn read_pages(saved: [File], stem: Str) -> List<reader.Page> {
@@ -40,20 +42,26 @@ fn expect_panels_in_place(printed: [reader.Page], sheet: Paper) {
 }
 
 // The paths on the pages have to be those of the one sheet, which is tested against the list.
-fn expect_to_read_back(list: [Word], max_words: panels.WordLimit, sheet: Paper) {
-  printed = read_pages(book(list, max_words, sheet), "page-")
+fn expect_to_read_back(
+  list: [Word],
+  max_words: panels.WordLimit,
+  sheet: Paper,
+  meanings: Map<Text, Text> = Map(),
+) {
+  printed = read_pages(book(list, max_words, sheet, meanings: meanings), "page-")
   expect_panels_in_place(printed, sheet)
   for at, page in printed { expect page.footer == "Page {at + 1} of {printed.size}" }
 
   pictures = printed.flat_map(page => page.panels.map(panel => panel.picture))
   for picture in pictures {
     expect picture.finished_words().size <= max_words and not picture.is_crowded(16)
+    expect picture.meaning() == meanings.get(picture.title().cut(' ').0)
     picture.expect_words_beside_their_dots()
     picture.expect_everything_to_fit()
   }
 
   expect pictures.map(picture => picture.finished_words().sorted())
-    == panels.make_panels(list, max_words, sheet)
+    == panels.make_panels(list, max_words, sheet, meanings)
       .map(panel => panel.words.map(found => found.spelling).sorted())
   one_sheet = reader.pictures(svg.document(panels.make_panels(list, 8).map(layout.draw)))
   expect pictures.flat_map(picture => picture.readings()).sorted()
@@ -67,8 +75,9 @@ test "the pages hold every word once, in panels that keep inside the margins" (
   chosen: Samples,
   max_words: SmallLimit,
   sheet: Paper,
+  glossary: Glossary,
 ) {
-  expect_to_read_back(samples.words_of(chosen), max_words, sheet)
+  expect_to_read_back(samples.words_of(chosen), max_words, sheet, glossary.meanings())
 }
 
 test "every sample at once can be read back from the pages" {
@@ -95,10 +104,15 @@ test "a panel is only shrunk if it's wider than the page, and just enough" {
   expect is_close(scale * F64(width), F64(min(width, space)))
 }
 
-fn expect_practice_to_match_its_key(list: [Word], max_words: panels.WordLimit, sheet: Paper) {
-  saved = book(list, max_words, sheet, has_practice: true)
+fn expect_practice_to_match_its_key(
+  list: [Word],
+  max_words: panels.WordLimit,
+  sheet: Paper,
+  meanings: Map<Text, Text> = Map(),
+) {
+  saved = book(list, max_words, sheet, has_practice: true, meanings: meanings)
   keys = read_pages(saved, "page-")
-  expect saved[..keys.size] == book(list, max_words, sheet)[..keys.size]
+  expect saved[..keys.size] == book(list, max_words, sheet, meanings: meanings)[..keys.size]
 
   printed = read_pages(saved, "practice-")
   expect printed.size == keys.size
@@ -110,6 +124,7 @@ fn expect_practice_to_match_its_key(list: [Word], max_words: panels.WordLimit, s
     for index, panel in page.panels {
       answer = key.panels[index]
       expect reader.Placed { ..panel, picture: answer.picture } == answer
+      expect panel.picture.meaning() == answer.picture.meaning()
       panel.picture.expect_practice_for(answer.picture, finished)
       panel.picture.expect_everything_to_fit()
     }
@@ -120,8 +135,9 @@ test "a practice page is its answer key, with the answers taken out" (
   chosen: Samples,
   max_words: SmallLimit,
   sheet: Paper,
+  glossary: Glossary,
 ) {
-  expect_practice_to_match_its_key(samples.words_of(chosen), max_words, sheet)
+  expect_practice_to_match_its_key(samples.words_of(chosen), max_words, sheet, glossary.meanings())
 }
 
 test "a panel that's shrunk is shrunk alike for practice" {
@@ -139,8 +155,12 @@ test "a mark only loses its label for a word that's on its own page" {
   expect printed[0].panels[0].picture.labels() == ["pro, duce, [{label}], ion"]
 }
 
-fn expect_nothing_to_be_given_away(list: [Word], max_words: panels.WordLimit) {
-  saved = book(list, max_words, :a4, has_practice: true)
+fn expect_nothing_to_be_given_away(
+  list: [Word],
+  max_words: panels.WordLimit,
+  meanings: Map<Text, Text> = Map(),
+) {
+  saved = book(list, max_words, :a4, has_practice: true, meanings: meanings)
   keys = read_pages(saved, "page-")
   for at, key in keys {
     parts = key.panels.flat_map(panel => panel.picture.parts())
@@ -189,4 +209,32 @@ test "a word isn't given away by a heading, a description or the letters that a 
     ["add = ad- do", "children = child -en"],
   )
   expect_nothing_to_be_given_away(lines.map(word), 8)
+}
+
+test "nor is a word given away by a meaning that names some of the list" (
+  chosen: Samples,
+  max_words: SmallLimit,
+) {
+  list = samples.words_of(chosen)
+  first = "{list[0].spelling}, or {list[list.size / 2].spelling}"
+  last = "as in {list[list.size - 1].spelling}"
+  expect_nothing_to_be_given_away(list, max_words, Map.of_pairs([("pose", first), ("pat", last)]))
+}
+
+test "a meaning only loses the words that are to be written on its own page" {
+  list = ["hoping = hope -ing", "wishes = wish -s", "dreams = dream -s"].map(word)
+  meaning: Text = "hoping: has wishes or dreams"
+  saved = book(list, 8, :a4, has_practice: true, meanings: Map.of_pairs([("hope", meaning)]))
+  expect read_pages(saved, "page-")[0].panels[0].picture.meaning() == meaning
+  expect read_pages(saved, "practice-")[0].panels[0].picture.meaning()
+    == "______: has ______ or dreams"
+}
+
+test "a meaning that's all blanks still fits its practice panel" {
+  long = "i".repeat(45)
+  meanings: Map<Text, Text> = Map.of_pairs([("a", long)])
+  saved = book([word("{long} = a")], 8, each(Paper.all), has_practice: true, meanings: meanings)
+  picture = read_pages(saved, "practice-")[0].panels[0].picture
+  expect picture.meaning() == "_".repeat(45)
+  picture.expect_everything_to_fit()
 }
