@@ -1,4 +1,5 @@
 # A word, then =, then its parts. A prefix ends with a hyphen, and a suffix begins with one.
+# A base, then a colon, says what the base means.
 hope
 hoping = hope -ing
 hopeful = hope -ful
@@ -13,6 +14,7 @@ unhappy = un- happy
 unhappiness = un- happy -ness
 
 # This family is too large for one panel.
+mute: to change
 mutate = mute -ate
 mutated = mute -ate -ed
 mutation = mute -ate -ion
@@ -25,6 +27,7 @@ immutable = in- mute -able
 mutability = mute -able -ity
 immutability = in- mute -able -ity
 
+mit: to send
 transmitted = trans- mit -ed
 transmitter = trans- mit -er
 emitted = e- mit -ed

@@ -24,6 +24,8 @@ pub type Mistake =
   | empty_meaning
   | long_meaning(Int)
   | unprintable_meaning(Char)
+  | unknown_base(Text)
+  | second_meaning(base: Text, first: Text)
 
 const example = "as in: unhopeful = un- hope -ful"
 const meaning_example = "as in: duce: to lead or bring"
@@ -46,6 +48,8 @@ pub fn Mistake.message(self) -> Text {
     :long_meaning(length) =>
       "a meaning can have at most {max_meaning_length} characters, and this has {length}"
     :unprintable_meaning(c) => "a meaning can't contain {describe(c)}"
+    :unknown_base(base) => "no word has the base '{base}', so it can't have a meaning"
+    :second_meaning(base, first) => "'{base}' already has a different meaning: {first}"
   }
 }
 
@@ -85,6 +89,13 @@ pub fn parse_meaning(line: Str) -> Meaning? {
   if length == 0 { fail Mistake.empty_meaning }
   if length > max_meaning_length { fail Mistake.long_meaning(length) }
   Meaning { base, text }
+}
+
+// Puts it with the meanings from earlier lines. `bases` are those of all the list's words.
+pub fn Meaning.add_to(self, edit meanings: Map<Text, Text>, bases: Set<Text>) {
+  if not bases.has(@base) { fail Mistake.unknown_base(@base) }
+  first = meanings.get_or_insert(@base, @text)
+  if unicode.nfc(first) != unicode.nfc(@text) { fail Mistake.second_meaning(@base, first) }
 }
 
 // A meaning may hold a # with no space before it, as in "C#", and go on after that.

@@ -1,7 +1,7 @@
 // The command itself: reads the word list, and reports its mistakes or writes the result.
 import cli
 import io
-import ./entries
+import ./entries { Meaning, Mistake }
 import ./folder
 import ./layout
 import ./missed
@@ -13,7 +13,7 @@ import ./words { Word }
 import ./workbook
 
 // Draws word families as SVG panels. Each line of FILE, or of standard input, is a word and its
-// parts, as in: unhopeful = un- hope -ful
+// parts, as in: unhopeful = un- hope -ful. Or it says what a base means, as in: hope: to wish for
 data Options {
   file: cli.FileOrDash?,
   out: cli.File?,            // save each panel in this folder, and don't print them as one sheet
@@ -33,22 +33,37 @@ const program = "word-panels"
 // The ways that a run can fail. Each one holds its messages for the user.
 type Failure = bad_list(List<Text>) | read_failed(Text) | write_failed(Text)
 
-// Every mistake is reported at once, so that the list can be mended in one go.
-fn parse_list(input: [u8]) -> List<Word> {
-  text = input.utf8() else fail Failure.bad_list(["save the word list as plain text, in UTF-8"])
-  var found = List<Word>(), mistakes = List<Text>()
-  for index, line in entries.lines_of(text) {
-    entry = entries.parse_line(line) catch mistake {
-      mistakes.push("line {index + 1}: {mistake.message()}")
-      continue
-    }
+// The meanings are by base.
+data WordList { words: List<Word>, meanings: Map<Text, Text> }
 
-    if entry is some(parsed) { found.push(Word(parsed)) }
+// Every mistake is reported at once, so that the list can be mended in one go.
+fn parse_list(input: [u8]) -> WordList {
+  text = input.utf8() else fail Failure.bad_list(["save the word list as plain text, in UTF-8"])
+  var found = List<Word>(), given = List<(Int, Meaning)>(), mistakes = List<(Int, Mistake)>()
+  for index, line in entries.lines_of(text) {
+    {
+      if entries.parse_meaning(line) is some(meaning) {
+        given.push((index, meaning))
+      } else if entries.parse_line(line) is some(entry) {
+        found.push(Word(entry))
+      }
+    } catch mistake {
+      mistakes.push((index, mistake))
+    }
   }
 
-  if not mistakes.is_empty() { fail Failure.bad_list(mistakes) }
+  // A meaning may come before its words, so it's only checked against them now.
+  bases = Set.of(found.map(word => word.base))
+  var meanings = Map<Text, Text>()
+  for (index, meaning) in given {
+    meaning.add_to(edit meanings, bases) catch mistake { mistakes.push((index, mistake)) }
+  }
+
+  mistakes.sort_by(((index, _)) => index)
+  messages = mistakes.map(((index, mistake)) => "line {index + 1}: {mistake.message()}")
+  if not messages.is_empty() { fail Failure.bad_list(messages) }
   if found.is_empty() { fail Failure.bad_list(["the list has no words"]) }
-  found
+  WordList { words: found, meanings }
 }
 
 fn run(options: Options) {
@@ -56,10 +71,10 @@ fn run(options: Options) {
     fail Failure.read_failed("{e}")
   }
 
-  list = parse_list(input)
+  WordList { words: list, meanings } = parse_list(input)
   mention_exceptions(list)
   mention_missed_changes(list)
-  all_panels = panels.make_panels(list, options.max_words, options.paper)
+  all_panels = panels.make_panels(list, options.max_words, options.paper, meanings)
   write_panels(all_panels, options) catch e { fail Failure.write_failed("{e}") }
 }
 
