@@ -54,3 +54,18 @@ expect_workbook 20000 many.txt --paper a4
 expect_workbook 20000 family.txt --paper letter --max-words 20000
 expect_workbook 9 deep.txt --paper a4
 test "$(grep -c 'was shrunk' err)" = 9
+
+# The longest meanings, each with a word to write in it: for many families, and for one that's split.
+count_meanings() { grep -c '<text class="meaning"' "$1"; }
+awk 'BEGIN { for (b = 0; b < 2000; b++) printf "b%de: %.45s\n", b, "as in unb" b "ing" b * 10 ", and in a great many other words too" }' > meant.txt
+cat many.txt >> meant.txt
+"$PROGRAM" meant.txt > sheet.svg
+test "$(count_meanings sheet.svg)" = 4000
+expect_workbook 20000 meant.txt --paper a4
+test "$(count_meanings book/print.html)" = "$(grep -c '<g class="panel"' book/print.html)"
+test "$(grep -c '>as in __*, and' book/print.html)" = 2000
+
+echo 'hop: as in p0hop0, and in a great many other words' >> family.txt
+expect_workbook 20000 family.txt --paper letter --max-words 20000
+test "$(count_meanings book/print.html)" = "$(grep -c '<g class="panel"' book/print.html)"
+test "$(grep -c '>as in ______, and' book/print.html)" = 1
