@@ -93,6 +93,17 @@ pub fn parse_meaning(line: Str) -> Meaning? {
 
 // Puts it with the meanings from earlier lines. `bases` are those of all the list's words.
 pub fn Meaning.add_to(self, edit meanings: Map<Text, Text>, bases: Set<Text>) {
+  // It only goes under its own base, and never replaces a meaning.
+  claim every other: Text {
+    if other != @base or (old meanings).has(other) {
+      meanings.get(other) == (old meanings).get(other)
+    }
+  }
+
+  claim if not (old meanings).has(@base) {
+    succeeds == bases.has(@base) and if succeeds { meanings.get(@base) == @text }
+  }
+
   if not bases.has(@base) { fail Mistake.unknown_base(@base) }
   first = meanings.get_or_insert(@base, @text)
   if unicode.nfc(first) != unicode.nfc(@text) { fail Mistake.second_meaning(@base, first) }

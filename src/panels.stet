@@ -66,6 +66,9 @@ pub fn make_panels(
   claim every word in list { times_shown(result, word) == 1 }
   claim every panel in result { list_has_all(list, panel.words) }
   claim every panel in result { 1 <= panel.words.size <= max_words }
+
+  // A panel has its own base's meaning, if there is one, and no other.
+  claim every panel in result { panel.meaning == meanings.get(panel.base) }
   claim every panel in result {
     fills_a_panel(Room { max_words, paper, meaning: panel.meaning }, panel.words)
   }
@@ -102,7 +105,7 @@ pub fn make_panels(
     prove list_has_all(list, family.value)
     room = Room { max_words, paper, meaning: meanings.get(family.key) }
     more = family_panels(family.key, family.value, room)
-    proof more_panels_keep_together(panels, more, room)
+    proof more_panels_keep_together(panels, more)
     panels.append(more)
   }
 
@@ -166,6 +169,7 @@ fn family_panels(base: Str, family: [Word], room: Room) -> List<Panel> {
 
   claim every word: Word { times_shown(result, word) == times(family, word) }
   claim keeps_together(result.map(panel => panel.words), in_order(family), room)
+  claim every panel in result { panel.base == base and panel.meaning == room.meaning }
   claim every panel in result { list_has_all(family, panel.words) }
   claim every panel in result { fills_a_panel(room, panel.words) }
 

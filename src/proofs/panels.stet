@@ -39,7 +39,9 @@ proof fn families_hold_each_word_once(list: [Word], by_base: Map<Text, List<Word
   }
 
   claim every word in list {
-    any family in by_base.entry_list() { family.value == family_of(list, word.base) }
+    any family in by_base.entry_list() {
+      family.key == word.base and family.value == family_of(list, word.base)
+    }
   }
 }
 
@@ -69,15 +71,22 @@ proof fn more_shares_keep_together(first: [List<Word>], second: [List<Word>], ro
   }
 }
 
-proof fn more_panels_keep_together(first: [Panel], second: [Panel], room: Room) {
-  claim every family: [Word] {
-    if keeps_together(first.map(panel => panel.words), family, room)
-        or keeps_together(second.map(panel => panel.words), family, room) {
-      keeps_together((first + second).map(panel => panel.words), family, room)
+// Each family has a room of its own.
+proof fn more_panels_keep_together(first: [Panel], second: [Panel]) {
+  claim every room: Room {
+    every family: [Word] {
+      if keeps_together(first.map(panel => panel.words), family, room)
+          or keeps_together(second.map(panel => panel.words), family, room) {
+        keeps_together((first + second).map(panel => panel.words), family, room)
+      }
     }
+  } by {
+    more_shares_keep_together(
+      first.map(panel => panel.words),
+      second.map(panel => panel.words),
+      room,
+    )
   }
-
-  more_shares_keep_together(first.map(panel => panel.words), second.map(panel => panel.words), room)
 }
 
 proof fn whole_group_is_together(shares: [List<Word>], group: [Word], room: Room) {
