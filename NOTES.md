@@ -87,5 +87,6 @@
   gives no word, so a meaning for a base that only that line has is reported too.
 - A meaning's 44 pixels count toward fitting the paper, so it can split a family or move a panel to
   the next page. Rule 9 then goes by the words that end up on each page.
-- A meaning gives a word away in any capitals, since it may begin with one, and beside any
-  punctuation, as in "(Hopeful's)". That goes for every word on the page, of whichever family.
+- Unlike a mark or a heading, a meaning gives a word away in any capitals, since it may begin with
+  one, and beside any punctuation, as in "(Hopeful's)". That goes for every word on the page, of
+  whichever family. A longer word, such as "hopefully", doesn't give "hopeful" away.

@@ -30,7 +30,8 @@ itself, its panel is shrunk just enough, and the command names it.
 `--practice`, with `--paper`, adds practice-1.svg and so on, which come after the pages in
 print.html. The page with the same number is the answer key. Each finished word becomes a line to
 write on, and each regular mark is empty. An exception keeps its label, as in "duce → duct". But if
-that would give away a word on the page, as "mouse → mice" would, it says only "exception".
+that would give away a word on the page, as "mouse → mice" would, it says only "exception". A
+meaning stays as her clue, with blanks in place of any word that she has to write on that page.
 
 ## The word list
 Each line is a word, `=`, and its parts. A prefix ends with a hyphen, a suffix begins with one, and
@@ -42,6 +43,13 @@ the start of a line, begins a comment.
     unhopeful = un- hope -ful
     x-ray = x-ray
     immutability = in- + mute + -able + -ity    # plus signs or commas are optional
+
+A line with a colon before any `=` says what a base means, in 1 to 45 printable characters. It may
+come anywhere in the list. Every panel of that family shows the meaning under its title, and is 44
+pixels taller. Some word has to have that base, with the same capitals, and a base can't have two
+different meanings.
+
+    duce: to lead or bring
 
 ## Known patterns
 | Mark | Where | Examples |
@@ -104,6 +112,9 @@ takes, or that it has enough memory.
   new page is only begun when the next panel doesn't fit. That a panel is no taller than a page is
   checked on every call.
 - A practice page has the same panels as its answer key, at the same heights on the page.
+- Each panel is given its own base's meaning, if there is one, and no other. All of the above holds
+  whatever the meanings are. A meaning from the list is only kept under its own base, and never
+  replaces an earlier one. Reading meanings from their lines, and drawing them, is only tested.
 
 **Only tested**
 - Reading the list, and reporting its mistakes.
@@ -127,7 +138,10 @@ takes, or that it has enough memory.
   and compares each path's spelling, parts and exceptions with the list. It checks that each
   finished word is beside its own dot, that tiles keep apart, and that each text stays inside its
   tile, its mark and its panel. It measures text in DejaVu Sans, for a to z in both cases, digits,
-  é, apostrophes and hyphens.
+  é, ASCII punctuation, dashes and curly quotes.
+- Meanings. The reader checks that each is as typed, between the title and the instruction of its
+  own panels, on the sheet and on pages. On generated lists, a meaning changes no path, mark or
+  warning.
 - Saving. The same reader reads the printed sheet and the saved files, for generated lists. A
   script checks that output which is lost to a full disk gives exit code 3.
 - The pages. The reader checks their size, their numbers, and each panel's paths, place and width,
@@ -135,7 +149,8 @@ takes, or that it has enough memory.
   has Chromium print print.html, if it's installed, and counts and measures the sheets.
 - What a practice page shows. The reader compares it with its key, shape by shape. That none of its
   text, shown or not, is one of its finished words, unless that's a part, is tried on examples and
-  on generated lists. NOTES.md says which fixed wording isn't counted.
+  on generated lists. That includes meanings which name those words. NOTES.md says which fixed
+  wording isn't counted.
 
 **Not checked**
 - Printing from any browser but Chromium, or on a real printer.
