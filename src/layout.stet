@@ -17,9 +17,7 @@ const margin = 48
 const instruction_y = 112
 const headings_y = 168
 const header_height = 216
-
-// a meaning takes the instruction's place, and moves it all this far down
-const meaning_height = 44
+const meaning_height = 44  // a meaning moves the instruction, and all below it, this far down
 const row_height = 88
 const word_height = 56
 const word_gap = 44  // between the stops and the finished words
