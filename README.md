@@ -88,9 +88,9 @@ The vowels here are a, e, i, o, u (except after q) and y (except at a part's sta
 guess: it names "ageing" and "input", which are right, and misses "openning", which is wrong.
 
 ## How far it's checked
-The proofs begin once a line has been read as a word and its parts. They end at the arrangement of
-each panel and its place on a page, and don't cover the drawing. They don't say how long a run
-takes, or that it has enough memory.
+The proofs begin once the list has been read as words, parts and meanings. They end at the
+arrangement of each panel and its place on a page. What's then drawn and saved is only tested. The
+proofs don't say how long a run takes, or that it has enough memory.
 
 **Proved**
 - Each word is in exactly one panel, which is for its base, and has exactly one path there. Every
@@ -98,23 +98,23 @@ takes, or that it has enough memory.
 - A word keeps the spelling and the parts that were entered. Applying its changes to those parts
   gives its exact spelling, and so do the letters of the finished word.
 - The search for a word's changes never gives up, and never splits a character.
-- A change is an exception exactly when no known pattern gives it at the join where it's marked.
-  Otherwise it has that pattern's kind. A prefix may suit the next part as entered, or the word's
-  next letter. The patterns themselves, and the choice of join, are only tested.
-- No panel is empty or has too many words. A family that fits in one panel isn't split, and nor are
-  the words in it that share an ending, if they fit. Endings are compared from the base outward, so
-  "hopefully" goes with "hopeful", and not with "hopelessly". That a mark at the end of "effect"
-  isn't an ending is only tested.
-- With `--paper`, to fit there means to suit the paper too, and every panel of several words is
-  measured as fitting. That this measure agrees with the drawing is only tested.
+- A change is called an exception exactly when no known pattern gives it at the join where it's
+  marked. Otherwise it's classed as that pattern. The patterns themselves are only tested, and so
+  is the choice of which letters a mark covers, and at which join.
+- No panel is empty, or has more words than `--max-words`. With `--paper`, a panel of several words
+  also fits the page, by the program's own measure. That this agrees with the drawing is only tested.
+- A family that fits in one panel isn't split. In a larger family, words that share an ending stay
+  together if they fit. Endings are compared from the base outward, so "hopefully" goes with
+  "hopeful", and not with "hopelessly". That a mark at the end of "effect" isn't an ending is only
+  tested.
 - Each panel has one place in the workbook, in order. The places start 10 mm from the top, are 6 mm
-  apart and stay out of the bottom margin, and each is as tall as its panel at the page's width. A
-  new page is only begun when the next panel doesn't fit. That a panel is no taller than a page is
-  checked on every call.
-- A practice page has the same panels as its answer key, at the same heights on the page.
-- Each panel is given its own base's meaning, if there is one, and no other. All of the above holds
-  whatever the meanings are. A meaning from the list is only kept under its own base, and never
-  replaces an earlier one. Reading meanings from their lines, and drawing them, is only tested.
+  apart and stay out of the bottom margin. A new page is only begun when the next place doesn't fit.
+  That each place is just its panel's size, and inside the side margins, is only tested. That a
+  panel is no taller than a page is checked on every call.
+- A practice page has the same panels as the page that it's made from, at the same heights. That
+  the two get the same number, and that it gives no answer away, is only tested.
+- Each panel is given its own base's meaning, if there is one, and no other. A later meaning never
+  replaces a base's first. All of the above holds with any meanings.
 
 **Only tested**
 - Reading the list, and reporting its mistakes.
