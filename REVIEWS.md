@@ -42,3 +42,43 @@ README.md or NOTES.md allows each of these, but they could hurt a student.
    each line begins with a capital would teach these as exceptions. The command does name them.
 5. **Two exceptions can disagree about one part** if it loses its first letter.
    `inimical = in- amity -al` shows "amity → imity" and then "amity → amic".
+
+## 2027-01-09, second review, of commit 8a9046d
+**No new bug was found.** The code hasn't changed since the review above, and its ligature bug is
+still there. This one looked where that didn't.
+
+**Tried,** on the built program:
+- About 140 more real words, such as compounds, Greek and Latin plurals, possessives and stacked
+  prefixes, with each mark read by hand against README.md and the earlier tickets.
+- 30,000 random words made of real parts with repeated letters, each with a slip or two. None
+  crashed. A script looked for a lost prefix change and for a part with two exceptions. Its 13 finds
+  are within the stated limits: a stray letter between two changed prefixes, where no join is free
+  for it, or a part that lost its first letter.
+- 1,500 random families on paper, with prefixes that share rows. Where each ending fitted a panel,
+  a search of every split in that order never found one with fewer panels.
+- Every text on a sheet and in a workbook of about 170 words, measured in Chromium, with Greek,
+  Cyrillic and Hebrew among them. Only a meaning of 45 emoji ran outside its panel.
+- Options in other orders and forms, folders with `..` or odd characters in their paths, a list from
+  a named pipe, closed input and output, a byte order mark, and the line numbers of mistakes.
+- Chemical names of about 2,000 letters. They took under a second, or 3.8 s in capitals that their
+  parts didn't have.
+
+### For the owner to decide
+1. **A compound can be taught wrongly whichever half is its base,** and NOTES.md offers both ways.
+   - With the first half as a prefix, a known pattern becomes an exception. `wherever = where- ever`
+     "fits no known pattern", while `wherever = where -ever` gets "drop e". So too y → i in
+     `handiwork = handy- work`. That may be meant, as lessons teach these for suffixes. But README.md's
+     table doesn't limit them to suffixes, so either the table or the mark is wrong under rule 4.
+   - With the second half as a suffix, a right word gets a warning. `anybody = any -body`,
+     `everything = every -thing` and `oxygen = oxy -gen` get "anibody", "everithing" and "oxigen".
+2. **Where letters repeat, an exception can blame the wrong part.** `crises = cris -is -s` shows
+   "cris → cr" and keeps -is, though it's the -is that goes. `analyses = ana- lyse -is -s` does show
+   "drop is", and `hypotheses = hypo- thes -is -s` shows "thes + is → thes". Each spells its word, but
+   she sees one plural explained in three ways.
+3. **A practice page can show an answer that has other capitals, or is half of a base.** With
+   `Mice = mouse` and `dormice = dor- mouse`, it asks for "Mice" and shows "mouse → mice". With
+   `well-being = well-being` and `being = be -ing`, it asks for "being" below the title "well-being",
+   though it would blank that word in a meaning.
+4. **Panels saved into a workbook's folder can replace its pages.** After `--out book --paper a4`,
+   `echo 'pages = page -s' | tmp/main --out book` saves that family's panel over page-1.svg, with no
+   warning. The old print.html stays too, and isn't pointed out as an old SVG file is.
