@@ -519,3 +519,42 @@ test "a meaning changes no word, no path and no warning" (chosen: Samples, place
     expect paths_in([outcome.stdout]) == paths_in([plain.stdout])
   })
 }
+
+// The tiles and marks of each path in these saved panels.
+fn labels_in(names: [Str]) -> List<Text> {
+  names.flat_map(name => reader.pictures(saved_file(name))[0].labels())
+}
+
+test "a word to write is blanked out of a meaning that has it with a ligature" with scenarios {
+  with_tool(() => {
+    input = "fixed = fix -ed\nfix: \u{fb01}xed in place\n"
+    expect run_command("--out book --paper a4 --practice", input: input)
+      == CommandResult { stdout: "page-1.svg\npractice-1.svg\nprint.html\n" }
+    expect meanings_in("practice-1.svg") == ["fix: _____ in place"]
+    expect meanings_in("page-1.svg") == ["fix: fixed in place"]
+  })
+}
+
+test "a ligature makes no exception and no second family" with scenarios {
+  with_tool(() => {
+    input = """
+      re\u{fb02}ex = re- flex
+      re\u{fb02}exes = re- \u{fb02}ex -s
+      \u{fb02}ex: to bend
+      di\u{fb00}er = dis- fer
+      """
+    expect run_command("--out book", input: input)
+      == CommandResult { stdout: "flex-1.svg\nfer-1.svg\n" }
+    expect labels_in(["flex-1.svg", "fer-1.svg"])
+      == ["re, flex", "re, flex, add e, s", "dis, s → f, fer"]
+    expect meanings_in("flex-1.svg") == ["flex: to bend"]
+  })
+}
+
+test "a ligature's letters each count toward a meaning's length" with scenarios {
+  with_tool(() => {
+    input = "fixed = fix -ed\nfix: to \u{fb01}x \u{fb01}rmly in place so that it will not move\n"
+    expect run_command("--out panels", input: input)
+      == failure(1, ["line 2: a meaning can have at most 45 characters, and this has 47"])
+  })
+}
