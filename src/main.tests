@@ -1,7 +1,7 @@
 // These tests run the real main on a simulated machine.
 import server/scenarios { CommandResult, run_command }
 import ./reader
-import ./samples { Sample }
+import ./samples { Ligature, Sample }
 
 const word_list = "# Week 1\nhope\nunhopeful = un- hope -ful\n"
 
@@ -557,4 +557,46 @@ test "a ligature's letters each count toward a meaning's length" with scenarios 
     expect run_command("--out panels", input: input)
       == failure(1, ["line 2: a meaning can have at most 45 characters, and this has 47"])
   })
+}
+
+// An accent may follow a ligature, and belongs to its last letter.
+type Glyph = ligature(Ligature) | letter(samples.Letter) | accent
+type Glyphs = List<Glyph> where 1 <= it.size <= 4
+
+fn pasted(glyphs: [Glyph]) -> Text {
+  glyphs
+    .map(glyph => match glyph {
+      :ligature(found) => copy found.character
+      :letter(letter) => samples.text_of([letter])
+      :accent => "\u{301}"
+    })
+    .join("")
+}
+
+// The longer meanings have too many letters, and a second base is a mistake that quotes both.
+type Repeats = Int where 1 <= it <= 8
+
+test "a list that was pasted gives just what it would if it were typed" (
+  prefix: Glyphs,
+  base: Glyphs,
+  suffix: Glyphs,
+  repeats: Repeats,
+  has_two_bases: Bool,
+) with scenarios {
+  (start, middle, ending) = (pasted(prefix), pasted(base), pasted(suffix))
+  input = """
+    {start}{middle}{ending} = {start}- {middle} {if has_two_bases { "" } else { "-" }}{ending}
+    {middle}
+    {middle}: {"{start} ".repeat(repeats)}
+    {samples.retyped(middle)}: {samples.retyped("{start} ".repeat(repeats))}
+    """
+  with_tool(() => {
+    expect run_command("", input: input) == run_command("", input: samples.retyped(input))
+  })
+}
+
+test "a character that isn't one of those ligatures stays as it is" {
+  c = each("æ", "œ", "ß", "ĳ", "ſ", "ǆ", "ｆ", "\u{fb13}")
+  list = parse_list("a{c}\na{c}: {c}²")
+  expect list.words[0].spelling == "a{c}" and list.meanings == Map.of_pairs([("a{c}", "{c}²")])
 }

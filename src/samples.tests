@@ -76,3 +76,23 @@ pub fn Nonsense.entry(self) -> Entry {
     suffixes: @suffixes.map(text_of),
   }
 }
+
+// All of U+FB00 to U+FB06.
+pub table Ligature | character: Str | letters: Str {
+  ff               | "\u{fb00}"     | "ff"
+  fi               | "\u{fb01}"     | "fi"
+  fl               | "\u{fb02}"     | "fl"
+  ffi              | "\u{fb03}"     | "ffi"
+  ffl              | "\u{fb04}"     | "ffl"
+  long_st          | "\u{fb05}"     | "st"
+  st               | "\u{fb06}"     | "st"
+}
+
+// The text as it would be typed by hand.
+pub fn retyped(pasted: Str) -> Text {
+  pasted.char_list()
+    .map(
+      c => copy (Ligature.all.first_where(found => found.character == "{c}")?.letters else "{c}")
+    )
+    .join("")
+}
