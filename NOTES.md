@@ -32,7 +32,8 @@
    doesn't count: a mark's "exception", the instruction, the page's number and a title's "(2 of 4)".
 10. A meaning is only ever shown on its own base's panels.
 11. A meaning never adds, removes or changes a word, a mark or a warning about spelling.
-12. A list with no meanings gives the same output as it did before there were meanings.
+12. A list with no meanings gives the same output as it did before there were meanings, apart from
+    faults that the owner has since had fixed.
 
 ## Other rules that a user would notice
 - Every mistake in a list is reported with its line, and then nothing is drawn. A list with no words
@@ -80,7 +81,7 @@
 - A colon in a comment gives no meaning. A `#` with no space before it is part of a meaning, as in
   `sharp: as in C# or F#`.
 - A meaning's base is read as a word's is, with accents normalized and an en dash as a hyphen. The
-  meaning itself is kept as typed, with its dashes and the spaces inside it.
+  meaning itself is kept as typed, with its dashes and the spaces inside it, but not its ligatures.
 - A meaning is counted and compared with its accents normalized, so "é" is one character however it
   was typed. It may hold any kind of space, but no tab or other hidden character.
 - A base's first meaning stands, and each later one that differs is a mistake. A line with a mistake

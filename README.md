@@ -51,6 +51,10 @@ different meanings.
 
     duce: to lead or bring
 
+Text that's pasted from a PDF may have ligatures, such as "ﬁ". Anywhere in a list, each one from
+U+FB00 to U+FB06 is drawn, matched and counted as its plain letters: ff, fi, fl, ffi, ffl or st.
+Other characters, such as æ, stay as they are, so "æon" and "aeon" are different words.
+
 ## Known patterns
 | Mark | Where | Examples |
 |-|-|-|
@@ -117,7 +121,8 @@ proofs don't say how long a run takes, or that it has enough memory.
   replaces a base's first. All of the above holds with any meanings.
 
 **Only tested**
-- Reading the list, and reporting its mistakes.
+- Reading the list, and reporting its mistakes. Generated lists with ligatures give the same output
+  as they do in plain letters.
 - The known patterns. Each has examples, as has every letter that changes a prefix, and cases where
   it mustn't apply.
 - That the search chooses regular changes whenever they can spell the word. That's tried on

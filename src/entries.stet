@@ -57,6 +57,16 @@ fn describe(c: Char) -> Text {
   if unicode.is_printable(c) { "'{c}'" } else { "the hidden character U+{Int(c).hex(4)}" }
 }
 
+// Text that's pasted from a PDF may have one character for letters that were printed joined.
+pub fn without_ligatures(list: Str) -> Text {
+  var plain = ""
+  for c in list.chars {
+    if c is '\u{fb00}'..='\u{fb06}' { plain.add(unicode.nfkc("{c}")) } else { plain.push_char(c) }
+  }
+
+  plain
+}
+
 // Spreadsheets and word processors have more ways to end a line than `lines` knows.
 pub fn lines_of(list: Str) -> List<Str> {
   list.lines().flat_map(line => unicode.split_where(line, c => ends_a_line(c)))

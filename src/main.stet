@@ -38,7 +38,8 @@ data WordList { words: List<Word>, meanings: Map<Text, Text> }
 
 // Every mistake is reported at once, so that the list can be mended in one go.
 fn parse_list(input: [u8]) -> WordList {
-  text = input.utf8() else fail Failure.bad_list(["save the word list as plain text, in UTF-8"])
+  typed = input.utf8() else fail Failure.bad_list(["save the word list as plain text, in UTF-8"])
+  text = entries.without_ligatures(typed)
   var found = List<Word>(), given = List<(Int, Meaning)>(), mistakes = List<(Int, Mistake)>()
   for index, line in entries.lines_of(text) {
     {
