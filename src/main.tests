@@ -600,3 +600,26 @@ test "a character that isn't one of those ligatures stays as it is" {
   list = parse_list("a{c}\na{c}: {c}²")
   expect list.words[0].spelling == "a{c}" and list.meanings == Map.of_pairs([("a{c}", "{c}²")])
 }
+
+test "a suffix that leaves no trace is what the exception drops" with scenarios {
+  with_tool(() => {
+    input = """
+      species = species -s
+      shed = shed -ed
+      crises = cris -is -s
+      hypotheses = hypo- thes -is -s
+      fully = full -ly
+      """
+    outcome = run_command("--out book", input: input)
+    expect outcome.exit_code == 0 and outcome.stderr.count("marked as an exception") == 5
+    expect outcome.stderr.contains("'species'")
+    expect outcome.stdout == "species-1.svg\nshed-1.svg\ncris-1.svg\nthes-1.svg\nfull-1.svg\n"
+    expect labels_in(outcome.stdout.lines()) == [
+      "species, [drop s], s",
+      "shed, [drop ed], ed",
+      "cris, [drop is], is, add e, s",
+      "hypo, thes, [drop is], is, add e, s",
+      "full, [full → ful], ly",
+    ]
+  })
+}
