@@ -382,3 +382,78 @@ test "no part that keeps its first letter is named in two exceptions" (
     expect not (is_named_before and is_named_after)
   }
 }
+
+// Every spelling that has a known pattern or no change at each join, apart from any that's given.
+fn spellings_of(entry: Entry, given: (Int, Edit)? = none) -> List<Text> {
+  parts = entry.parts()
+
+  // Each is the word before a part, and what's left of that part.
+  var found: List<(Text, Text)> = [("", parts[0])]
+  for at in 0..parts.size - 1 {
+    side: changes.Side = if at < entry.prefixes.size { :prefix } else { :suffix }
+    join = Join { side, before: parts[at], after: parts[at + 1] }
+    edits: List<Edit> = match given {
+      some((place, letters)) if place == at => [letters]
+      else => join.regular_changes().map(change => change.letters)
+    }
+
+    found = found.flat_map(((so_far, rest)) => edits.filter_map(letters => {
+      kept = try rest.strip_suffix(letters.cut_before)
+      some((so_far + kept + letters.added, copy parts[at + 1].trim_prefix(letters.cut_after)))
+    }))
+  }
+
+  found.map(((so_far, rest)) => so_far + rest)
+}
+
+// The suffix may go at either of its joins.
+fn spellings_without(entry: Entry, suffix: Int) -> List<Text> {
+  letters = entry.suffixes[suffix]
+  at = entry.prefixes.size + suffix
+  at_start = spellings_of(entry, (at, Edit { cut_after: letters }))
+  if suffix == entry.suffixes.size - 1 { return at_start }
+  at_start + spellings_of(entry, (at + 1, Edit { cut_before: letters }))
+}
+
+// For each exception, which suffix it drops whole, or -1 if it does anything else.
+fn dropped_suffixes(found: Word) -> List<Int> {
+  var dropped = found.prefixes.filter(affix => affix.change.kind == :exception).map(_ => -1)
+  for at, Affix { letters, change } in found.suffixes {
+    if change.kind != :exception { continue }
+    is_earlier = at > 0 and change.letters == Edit { cut_before: found.suffixes[at - 1].letters }
+    is_own = change.letters == Edit { cut_after: letters }
+    dropped.push(if is_own { at } else if is_earlier { at - 1 } else { -1 })
+  }
+
+  dropped
+}
+
+// Whichever suffix is left out, the word may also be spelled regularly, or without a later one.
+fn expect_the_last_suffix_that_can_to_go(entry: Entry, choice: Int) {
+  regular = spellings_of(entry)
+  shortened = List.filled_by(entry.suffixes.size, suffix => spellings_without(entry, suffix))
+  for spellings in shortened {
+    spelling = spellings[choice % spellings.size]
+    last = shortened.find_last_where(others => others.has(spelling)) else panic("it's among them")
+    expected: List<Int> = if regular.has(spelling) { [] } else { [last] }
+    expect dropped_suffixes(Word(Entry { ..entry, spelling })) == expected
+  }
+}
+
+test "if dropping a suffix spells a word, the last that would do is its only exception" (
+  regular: Regular,
+  choice: u16,
+) {
+  expect_the_last_suffix_that_can_to_go(regular.entry(), Int(choice))
+}
+
+// With so few letters, parts repeat each other's, and several suffixes would often do.
+type Echo = e | s | es | se | y | ies
+type Echoes = List<Echo> where 2 <= it.size <= 6
+
+test "that holds however the parts' letters repeat" (parts: Echoes, choice: u16) {
+  expect_the_last_suffix_that_can_to_go(
+    entry_of("", parts.map(part => copy part.name), 0),
+    Int(choice),
+  )
+}
