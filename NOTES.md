@@ -59,9 +59,12 @@
   takes the case of its part's last letter.
 - For those warnings, an accented letter is neither a vowel nor a consonant, and each part is judged
   by its own letters. So `luckyly = luck -y -ly` gets none.
-- Exceptions touch as few letters as they can, even if that takes a mark at each end of a part.
-  But a part that keeps its first letter is rewritten by one exception at most. An exception between
-  two equal parts still shows both, to say which of them changes.
+- Unless one suffix is dropped, exceptions touch as few letters as they can, even if that takes a
+  mark at each end of a part. But a part that keeps its first letter is rewritten by one exception at
+  most. An exception between two equal parts still shows both, to say which of them changes.
+- A dropped suffix is marked after its tile, as in `analyses = ana- lyse -is -s`. It's marked before
+  it if it's the last, or if a known pattern has the join after it, as in "crises". Those patterns go
+  by the parts as entered, so `foxes = fox -um -s` gets no "add e".
 - A word shows a known prefix change if it has the changed prefix and then a letter that the change
   suits, or the prefix and then a hyphen. So "suggest" shows b → g even as `sub- jest`, and
   `aspect = ad- spect` doesn't show d → s.

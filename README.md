@@ -74,6 +74,11 @@ mark, so `effect = ex- fact` has x → f before its base, and the exception fact
 join has only one mark, so a prefix that also changes in some other way has one exception, as in
 `Impossible = in- possible`.
 
+Which part changed is a guess, made from the letters alone. If dropping one whole suffix spells the
+word, with a known pattern or no change at every other join, that's its only exception. So
+`crises = cris -is -s` has "drop is", and then "add e". If several suffixes would do, the last goes.
+Otherwise exceptions touch as few letters as they can, as in "full → ful" for `fully = full -ly`.
+
 ## Missed changes
 A word with no exception gets a warning if one of the joins below has no mark. It's still drawn as
 typed, and the exit code is 0.
@@ -129,6 +134,8 @@ proofs don't say how long a run takes, or that it has enough memory.
   generated words with up to four prefixes and four suffixes, in lower case and in capitals. That each
   exception is at its own join, and as small as it can be, is tried on examples and on generated
   words with no letter twice.
+- That a suffix is dropped whenever that's the only exception needed, and which one. Generated words
+  are compared with a slow model that lists every such spelling.
 - That a known prefix change keeps its own mark. That's tried on generated words with up to four
   such prefixes, whose other letters have nothing to do with their parts.
 - That a part which keeps its first letter is rewritten by one exception at most. That's tried on

@@ -2,6 +2,8 @@
 //
 // It's a search for the cheapest way to walk through the parts and the spelling together. Keeping a
 // letter is free, a regular change is cheap, and an exception, which can explain anything, is dear.
+// But if dropping one suffix is the only exception that a word needs, that's as cheap as a regular
+// change.
 //
 // If the cheapest walk would mislead a reader, some parts are pinned to the places in the spelling
 // where they have to begin, and the search runs again.
@@ -10,6 +12,7 @@ must only panic explicitly
 part proofs/alignment
 
 import ./changes { Edit, Join, Kind }
+import ./dropping
 
 // Costs are compared by their first field, and each later one only breaks a tie.
 data Cost {
@@ -62,10 +65,14 @@ pub fn align(parts: [Text], joins: [Join], spelling: Str) -> Alignment {
     changes.spelled_by(parts, result.edits, at + 1)?.size == end and end <= spelling.size
   }
 
+  var cheap_edits = joins.map(join => join.regular_changes().map(change => change.letters))
+  drop = dropping.find(parts, joins, cheap_edits, spelling)
+  if drop is some((at, letters)) { cheap_edits[at].push(letters) }
+
   // A pin is never moved, so there are no more rounds than parts.
   var pins = Map<Int, Int>()
   loop {
-    kept = kept_letters(cheapest_walk(parts, joins, spelling, pins), parts, spelling)
+    kept = kept_letters(cheapest_walk(parts, cheap_edits, spelling, pins), parts, spelling)
     edits = List.filled_by(joins.size, i => Edit {
       cut_before: parts[i][kept[i].end..],
       added: spelling[kept[i].spelled_end..kept[i + 1].spelled_start],
@@ -79,7 +86,7 @@ pub fn align(parts: [Text], joins: [Join], spelling: Str) -> Alignment {
 
     pin_count = pins.size
     kinds = List.filled_by(joins.size, i => joins[i].classify(edits[i]).kind)
-    if kinds.has(:exception) {
+    if drop is none and kinds.has(:exception) {
       pin_changed_prefixes(edit pins, joins, kept, spelling)
       if pins.size == pin_count { pin_first_letters(edit pins, parts, kinds, kept, spelling) }
     }
@@ -159,12 +166,17 @@ fn breaks_pin(from: Place, to: Place, parts: [Text], pins: Pins) -> Bool {
 }
 
 // Dijkstra's algorithm. The graph is never built, since a regular word visits very little of it.
-fn cheapest_walk(parts: [Text], joins: [Join], spelling: Str, pins: Pins) -> List<Place> {
-  proved require joins.size > 0, parts.size == joins.size + 1
+fn cheapest_walk(
+  parts: [Text],
+  cheap_edits: [List<Edit>],
+  spelling: Str,
+  pins: Pins,
+) -> List<Place> {
+  proved require cheap_edits.size > 0, parts.size == cheap_edits.size + 1
   claim is_walk(result, parts, spelling)
 
-  regular_edits = joins.map(join => join.regular_changes().map(change => change.letters))
-  goal = Place { part: joins.size, offset: parts[joins.size].size, spelled: spelling.size }
+  last = parts.size - 1
+  goal = Place { part: last, offset: parts[last].size, spelled: spelling.size }
   var came_from = Map<Place, Place?>(), queue = Heap<Step>()
   queue.push(
     Step { cost: Cost {}, from: none, to: Place { part: 0, offset: 0, spelled: 0 } },
@@ -185,7 +197,7 @@ fn cheapest_walk(parts: [Text], joins: [Join], spelling: Str, pins: Pins) -> Lis
     if came_from.has(step.to) { continue }
     came_from[step.to] = step.from
     spec furthest = max(furthest, progress(step.to, parts, spelling))
-    onward = moves(step.to, parts, regular_edits, spelling)
+    onward = moves(step.to, parts, cheap_edits, spelling)
     for at, (cost, to) in onward {
       invariant are_steps(queue.items(), came_from, parts, spelling)
       invariant came_from.has(goal)
@@ -220,10 +232,10 @@ fn is_cheaper(a: Step, b: Step) -> Bool { a.cost < b.cost }
 fn moves(
   from: Place,
   parts: [Text],
-  regular_edits: [List<Edit>],
+  cheap_edits: [List<Edit>],
   spelling: Str,
 ) -> List<(Cost, Place)> {
-  proved require is_inside(from, parts, spelling), regular_edits.size == parts.size - 1
+  proved require is_inside(from, parts, spelling), cheap_edits.size == parts.size - 1
   claim every move in result { is_move(from, move.1, parts, spelling) }
   claim if from.part < parts.size - 1 {
     any move in result {
@@ -266,12 +278,18 @@ fn moves(
   }
 
   // The last part has no join after it.
-  edits = regular_edits.get(part) else return found
+  edits = cheap_edits.get(part) else return found
   for letters in edits {
-    if rest == letters.cut_before and unspelled.starts_with(letters.added) {
-      proof utf8_match(spelling, letters.added, spelled)
+    Edit { cut_before, added, cut_after } = letters
+    if rest == cut_before
+        and unspelled.starts_with(added)
+        and parts[part + 1].starts_with(cut_after) {
+      proof utf8_match(spelling, added, spelled)
+      proof utf8_match(parts[part + 1], cut_after, 0)
       cost = Cost { regular_changes: Int(letters != Edit {}) }
-      found.push((cost, Place { part: part + 1, offset: 0, spelled: spelled + letters.added.size }))
+      found.push(
+        (cost, Place { part: part + 1, offset: cut_after.size, spelled: spelled + added.size })
+      )
     }
   }
 

@@ -457,3 +457,14 @@ test "that holds however the parts' letters repeat" (parts: Echoes, choice: u16)
     Int(choice),
   )
 }
+
+test "a dropped suffix is marked after it, unless a known pattern has that join" {
+  (line, expected) = each(
+    ("analyses = ana- lyse -is -s", "plain, plain, exception is+>"),
+    ("communism = commune -ist -ism", "dropped e+>, exception ist+>"),
+    ("axes = ax -is -s", "exception +is>, added +>e"),
+    ("CRISES = CRIS -IS -S", "exception +IS>, added +>E"),
+    ("immixed = in- mixed -ed", "changed n+>m, exception +ed>"),
+  )
+  expect changes_in(line) == expected
+}
