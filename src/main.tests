@@ -623,3 +623,23 @@ test "a suffix that leaves no trace is what the exception drops" with scenarios 
     ]
   })
 }
+
+test "a part that loses its first letter is still rewritten by one exception" with scenarios {
+  with_tool(() => {
+    input = """
+      extinction = ex- stingue -ion
+      extinguish = ex- stingue -ish
+      perennial = per- annu -al
+      inimical = in- amity -al
+      """
+    outcome = run_command("--out book", input: input)
+    expect outcome.exit_code == 0 and outcome.stderr.contains("'extinction'")
+    expect outcome.stdout == "stingue-1.svg\nannu-1.svg\namity-1.svg\n"
+    expect labels_in(outcome.stdout.lines()) == [
+      "ex, stingue, [stingue → tinct], ion",
+      "ex, [stingue → tingue], stingue, drop e, ish",
+      "per, annu, [annu → enni], al",
+      "in, amity, [amity → imic], al",
+    ]
+  })
+}

@@ -127,9 +127,9 @@ test "a part that keeps its first letter has one exception, which follows it" {
   expect changes_in(line) == expected
 }
 
-test "a part that loses its first letter may still have an exception at each end" {
-  expect changes_in("extinction = ex- stingue -ion") == "exception +s>, exception gue+>ct"
-  expect changes_in("excision = ex- scind -ion") == "exception +s>, exception nd+>s"
+test "a part that loses its first letter has one exception too" {
+  expect changes_in("extinction = ex- stingue -ion") == "plain, exception stingue+>tinct"
+  expect changes_in("excision = ex- scind -ion") == "plain, exception scind+>cis"
 }
 
 test "the spelling is divided by where its letters came from" {
