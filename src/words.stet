@@ -25,6 +25,9 @@ pub type Word {
   // Each change is classed at its own join: on its side of the base, and between its own parts.
   claim are_classed(@spelling, @prefixes, @base, @suffixes)
 
+  // No part is rewritten by two exceptions.
+  claim rewrite_parts_once(@prefixes.reversed() + @suffixes)
+
 spec fn spell(prefixes: [Affix], base: Text, suffixes: [Affix]) -> [u8]? {
   opaque
   spell_first(prefixes, base, suffixes, prefixes.size + 1 + suffixes.size)
@@ -52,6 +55,17 @@ spec fn are_classed(spelling: Str, prefixes: [Affix], base: Text, suffixes: [Aff
   }
 
   at_prefixes and at_suffixes
+}
+
+// The affixes are in reading order, so a part lies between each one's change and the next one's.
+spec fn rewrite_parts_once(affixes: [Affix]) -> Bool {
+  every at in 1..affixes.size {
+    before = affixes[at - 1].change
+    after = affixes[at].change
+    is_rewritten_before = before.kind == :exception and before.letters.cut_after != ""
+    is_rewritten_after = after.kind == :exception and after.letters.cut_before != ""
+    not (is_rewritten_before and is_rewritten_after)
+  }
 }
 
 pub fn Word.new(entry: Entry) -> Word {

@@ -350,21 +350,19 @@ test "each change is found at the join where it was made" (
   expect (found.prefixes.reversed() + found.suffixes).map(affix => affix.change.letters) == made
 }
 
-// After its first letter, a part loses, gains and keeps some letters, twice over.
+// After its first letter, which it may lose, a part loses, gains and keeps some letters, twice
+// over.
 data Rework { lost: Few, gained: Few, kept: Few }
 
-type ReworkedParts = List<(Rework, Rework)> where 3 <= it.size <= 5
+type ReworkedParts = List<(Bool, Rework, Rework)> where 3 <= it.size <= 5
 
-// No letter is used twice, so there's no doubt that each part keeps its first.
-test "no part that keeps its first letter is named in two exceptions" (
-  plans: ReworkedParts,
-  prefix_count: u8,
-) {
+// No letter is used twice, so there's no doubt about which ones a part keeps.
+test "no part is rewritten by two exceptions" (plans: ReworkedParts, prefix_count: u8) {
   var unused = List.filled_by(100, i => Char.of(u32(0x410 + i)) else panic("these are Cyrillic"))
   var parts = List<Text>(), spelling = ""
-  for (inside, at_end) in plans {
+  for (loses_first, inside, at_end) in plans {
     var part = next_letters(edit unused, 1)
-    spelling += part
+    if not loses_first { spelling += part }
     for rework in [inside, at_end] {
       kept = next_letters(edit unused, rework.kept)
       part += next_letters(edit unused, rework.lost) + kept
