@@ -15,7 +15,8 @@
 1. Every word that I entered can be read across exactly one panel. In a workbook, that's on exactly
    one answer page.
 2. Whichever path I follow across a panel, it spells a word that I entered.
-3. If I apply the marked changes to the parts, I get the word's exact spelling.
+3. If I apply the marked changes to the parts, I get the word's exact spelling. No part is rewritten
+   by two exceptions.
 4. A change that fits no known pattern is labeled as an exception, and a regular one isn't, within
    the limit in rule 6.
 5. A panel is never crowded: a large family is split, and words that share an ending stay together
@@ -60,8 +61,11 @@
 - For those warnings, an accented letter is neither a vowel nor a consonant, and each part is judged
   by its own letters. So `luckyly = luck -y -ly` gets none.
 - Unless one suffix is dropped, exceptions touch as few letters as they can, even if that takes a
-  mark at each end of a part. But a part that keeps its first letter is rewritten by one exception at
-  most. An exception between two equal parts still shows both, to say which of them changes.
+  mark at each end of a part. An exception between two equal parts still shows both, to say which of
+  them changes. It only rewrites one that loses letters.
+- Where two exceptions would rewrite a part, the one after it does it all. The join before it keeps a
+  known pattern, or else a new letter for each that the earlier part loses. So
+  `Perennial = per- annu -al` has "per → Per" and "annu → enni".
 - A dropped suffix is marked after its tile, as in `analyses = ana- lyse -is -s`. It's marked before
   it if it's the last, or if a known pattern has the join after it, as in "crises". Those patterns go
   by the parts as entered, so `foxes = fox -um -s` gets no "add e".

@@ -78,6 +78,7 @@ Which part changed is a guess, made from the letters alone. If dropping one whol
 word, with a known pattern or no change at every other join, that's its only exception. So
 `crises = cris -is -s` has "drop is", and then "add e". If several suffixes would do, the last goes.
 Otherwise exceptions touch as few letters as they can, as in "full → ful" for `fully = full -ly`.
+One exception at most rewrites a part, so `extinction = ex- stingue -ion` has only "stingue → tinct".
 
 ## Missed changes
 A word with no exception gets a warning if one of the joins below has no mark. It's still drawn as
@@ -106,6 +107,7 @@ proofs don't say how long a run takes, or that it has enough memory.
   path in a panel is a listed word.
 - A word keeps the spelling and the parts that were entered. Applying its changes to those parts
   gives its exact spelling, and so do the letters of the finished word.
+- No part loses letters to two exceptions.
 - The search for a word's changes never gives up, and never splits a character.
 - A change is called an exception exactly when no known pattern gives it at the join where it's
   marked. Otherwise it's classed as that pattern. The patterns themselves are only tested, and so
@@ -132,14 +134,12 @@ proofs don't say how long a run takes, or that it has enough memory.
   it mustn't apply.
 - That the search chooses regular changes whenever they can spell the word. That's tried on
   generated words with up to four prefixes and four suffixes, in lower case and in capitals. That each
-  exception is at its own join, and as small as it can be, is tried on examples and on generated
-  words with no letter twice.
+  exception is at its own join, and as small as the rules above allow, is tried on examples and on
+  generated words with no letter twice.
 - That a suffix is dropped whenever that's the only exception needed, and which one. Generated words
   are compared with a slow model that lists every such spelling.
 - That a known prefix change keeps its own mark. That's tried on generated words with up to four
   such prefixes, whose other letters have nothing to do with their parts.
-- That a part which keeps its first letter is rewritten by one exception at most. That's tried on
-  examples, and on generated words with no other letter twice.
 - The warnings. Each rule has examples, in capitals too, and is tried with all of a to z at its
   join. On generated words, the suggested spelling gets no exception and no second warning. The
   picture and the exit code are checked for words that get one.

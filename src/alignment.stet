@@ -6,12 +6,13 @@
 // change.
 //
 // If the cheapest walk would mislead a reader, some parts are pinned to the places in the spelling
-// where they have to begin, and the search runs again.
+// where they have to begin, and the search runs again. Last, any two exceptions that still rewrite
+// the same part are made one.
 must only panic explicitly
 
 part proofs/alignment
 
-import ./changes { Edit, Join, Kind }
+import ./changes { Edit, Join }
 import ./dropping
 
 // Costs are compared by their first field, and each later one only breaks a tie.
@@ -65,6 +66,29 @@ pub fn align(parts: [Text], joins: [Join], spelling: Str) -> Alignment {
     changes.spelled_by(parts, result.edits, at + 1)?.size == end and end <= spelling.size
   }
 
+  // If a part loses letters at both ends, the change after it is regular.
+  claim every at in 1..joins.size {
+    if result.edits[at - 1].cut_after != "" and result.edits[at].cut_before != "" {
+      is_regular(joins[at], result.edits[at])
+    }
+  }
+
+  var kept = search(parts, joins, spelling)
+  merge_rewrites(edit kept, parts, joins, spelling)
+  edits = List.filled_by(joins.size, at => edit_at(at, kept, parts, spelling))
+  proof gaps_spell(parts, spelling, kept, edits, joins.size)
+  prove every at in 0..joins.size {
+    changes.spelled_by(parts, edits, at + 1)?.size == kept[at + 1].spelled_start
+  }
+
+  Alignment { edits, ends: kept[1..].map(next => next.spelled_start) }
+}
+
+// The letters that the cheapest walk keeps, once nothing more needs to be pinned.
+fn search(parts: [Text], joins: [Join], spelling: Str) -> List<Kept> {
+  proved require joins.size > 0, parts.size == joins.size + 1
+  claim are_all_kept(result, parts, spelling)
+
   var cheap_edits = joins.map(join => join.regular_changes().map(change => change.letters))
   drop = dropping.find(parts, joins, cheap_edits, spelling)
   if drop is some((at, letters)) { cheap_edits[at].push(letters) }
@@ -73,27 +97,26 @@ pub fn align(parts: [Text], joins: [Join], spelling: Str) -> Alignment {
   var pins = Map<Int, Int>()
   loop {
     kept = kept_letters(cheapest_walk(parts, cheap_edits, spelling, pins), parts, spelling)
-    edits = List.filled_by(joins.size, i => Edit {
-      cut_before: parts[i][kept[i].end..],
-      added: spelling[kept[i].spelled_end..kept[i + 1].spelled_start],
-      cut_after: parts[i + 1][..kept[i + 1].start],
-    })
-
-    proof gaps_spell(parts, spelling, kept, edits, joins.size)
-    prove every at in 0..joins.size {
-      changes.spelled_by(parts, edits, at + 1)?.size == kept[at + 1].spelled_start
-    }
-
     pin_count = pins.size
-    kinds = List.filled_by(joins.size, i => joins[i].classify(edits[i]).kind)
-    if drop is none and kinds.has(:exception) {
+    regular =
+      List.filled_by(joins.size, at => is_regular(joins[at], edit_at(at, kept, parts, spelling)))
+    if drop is none and regular.has(false) {
       pin_changed_prefixes(edit pins, joins, kept, spelling)
-      if pins.size == pin_count { pin_first_letters(edit pins, parts, kinds, kept, spelling) }
+      if pins.size == pin_count { pin_first_letters(edit pins, parts, joins, kept, spelling) }
     }
 
-    if pins.size == pin_count {
-      return Alignment { edits, ends: kept[1..].map(next => next.spelled_start) }
-    }
+    if pins.size == pin_count { return kept }
+  }
+}
+
+// All that lies between the letters kept from the two parts at this join.
+fn edit_at(join: Int, kept: [Kept], parts: [Text], spelling: Str) -> Edit {
+  proved require 0 <= join < kept.size - 1, are_kept(kept, parts, spelling)
+
+  Edit {
+    cut_before: parts[join][kept[join].end..],
+    added: spelling[kept[join].spelled_end..kept[join + 1].spelled_start],
+    cut_after: parts[join + 1][..kept[join + 1].start],
   }
 }
 
@@ -131,26 +154,67 @@ fn end_of(letters: Str, spelling: Str, start: Int) -> Int? {
 }
 
 // Two exceptions that each rewrite one end of a part would disagree, as "nounce → nunce" and
-// "nounce → nounci" do. If the first of them leaves the part's first letter in the word, that's
-// pinned, and the exception after the part takes both changes.
-fn pin_first_letters(edit pins: Pins, parts: [Text], kinds: [Kind], kept: [Kept], spelling: Str) {
-  proved require kept.size == parts.size,
-    kinds.size == parts.size - 1,
-    are_kept(kept, parts, spelling)
+// "nounce → nounci" do.
+fn is_rewritten_twice(at: Int, kept: [Kept], parts: [Text], joins: [Join], spelling: Str) -> Bool {
+  proved require 0 < at < joins.size,
+    parts.size == joins.size + 1,
+    are_all_kept(kept, parts, spelling)
 
-  for at in 1..kinds.size {
-    Kept { start, end, spelled_start, .. } = kept[at]
-    is_named_twice = start > 0 and end < parts[at].size and kinds[at] == :exception
-    if not is_named_twice or pins.has(at) { continue }
+  kept[at].start > 0
+    and kept[at].end < parts[at].size
+    and not is_regular(joins[at], edit_at(at, kept, parts, spelling))
+}
+
+fn is_regular(join: Join, letters: Edit) -> Bool { join.classify(letters).kind != :exception }
+
+// If the first of two such exceptions leaves the part's first letter in the word, that's pinned,
+// and the exception after the part takes both changes.
+fn pin_first_letters(edit pins: Pins, parts: [Text], joins: [Join], kept: [Kept], spelling: Str) {
+  proved require parts.size == joins.size + 1, are_all_kept(kept, parts, spelling)
+
+  for at in 1..joins.size {
+    if pins.has(at) or not is_rewritten_twice(at, kept, parts, joins, spelling) { continue }
 
     first_letter = parts[at].chars.first()
-    for place in kept[at - 1].spelled_end..=spelled_start {
+    for place in kept[at - 1].spelled_end..=kept[at].spelled_start {
       if spelling.slice(place, spelling.size)?.chars.first() == first_letter {
         pins[at] = place
         break
       }
     }
   }
+}
+
+// Any part that's still rewritten twice keeps no letters, so the exception after it replaces it
+// whole, as in "stingue → tinct". That may leave the join before it regular, so this works from the
+// word's end.
+fn merge_rewrites(edit kept: List<Kept>, parts: [Text], joins: [Join], spelling: Str) {
+  proved require parts.size == joins.size + 1, are_all_kept(kept, parts, spelling)
+  claim are_all_kept(kept, parts, spelling)
+  claim every at in 1..joins.size { not is_rewritten_twice(at, kept, parts, joins, spelling) }
+
+  for at in reverse 1..joins.size {
+    invariant are_all_kept(kept, parts, spelling)
+    invariant every done in at..joins.size {
+      not is_rewritten_twice(done, kept, parts, joins, spelling)
+    }
+
+    if not is_rewritten_twice(at, kept, parts, joins, spelling) { continue }
+    before = edit_at(at - 1, kept, parts, spelling)
+    start = kept[at - 1].spelled_end + bytes_left_at(joins[at - 1], before)
+    kept[at] = Kept { start: 0, end: 0, spelled_start: start, spelled_end: start }
+  }
+}
+
+// How much of what this edit adds stays at the join, when the next part takes the rest. That's what
+// a known pattern would add, or else a letter for each one that the part before the join loses.
+fn bytes_left_at(join: Join, letters: Edit) -> Int {
+  claim letters.added.is_boundary(result)
+
+  Edit { cut_before, added, .. } = letters
+  ends = letter_boundaries(added)
+  known_end = ends.last_where(end => is_regular(join, Edit { cut_before, added: added[..end] }))
+  known_end else ends.get(cut_before.char_count()) else added.size
 }
 
 fn breaks_pin(from: Place, to: Place, parts: [Text], pins: Pins) -> Bool {
@@ -316,9 +380,7 @@ fn letter_boundaries(text: Str) -> List<Int> {
 // A walk enters every part once, in order. `parts` and `spelling` are only for the claims.
 fn kept_letters(walk: [Place], parts: [Text], spelling: Str) -> List<Kept> {
   proved require is_walk(walk, parts, spelling)
-  claim result.size == parts.size and are_kept(result, parts, spelling)
-  claim result[parts.size - 1].end == parts[parts.size - 1].size
-  claim result[parts.size - 1].spelled_end == spelling.size
+  claim are_all_kept(result, parts, spelling)
 
   var kept = List<Kept>()
   for at, place in walk {

@@ -1,3 +1,4 @@
+import unicode
 import ./samples { Letters, Nonsense, text_of, word }
 
 // Each change in reading order, as "kind cut+cut>added".
@@ -130,6 +131,17 @@ test "a part that keeps its first letter has one exception, which follows it" {
 test "a part that loses its first letter has one exception too" {
   expect changes_in("extinction = ex- stingue -ion") == "plain, exception stingue+>tinct"
   expect changes_in("excision = ex- scind -ion") == "plain, exception scind+>cis"
+}
+
+test "the join before such a part keeps its own change" {
+  (line, expected) = each(
+    ("Perennial = per- annu -al", "exception per+>Per, exception annu+>enni"),
+    ("etinction = ex- stingue -ion", "exception x+>, exception stingue+>tinct"),
+    ("hoptrion = hope -atx -ion", "dropped e+>, exception atx+>tr"),
+    ("happiutral = happy -otx -al", "changed y+>i, exception otx+>utr"),
+    ("hopputral = hop -otx -al", "doubled +>p, exception otx+>utr"),
+  )
+  expect changes_in(line) == expected
 }
 
 test "the spelling is divided by where its letters came from" {
@@ -344,6 +356,17 @@ test "each change is found at the join where it was made" (
     parts.push(letters.cut_after + kept)
     spelling += letters.added + kept
     made.push(letters)
+  }
+
+  // A part that's cut at both ends is replaced whole, at the join after it. The join before it
+  // keeps a new letter for each one that it cuts.
+  for at in reverse 1..made.size {
+    if made[at - 1].cut_after == "" or made[at].cut_before == "" { continue }
+    kept = parts[at].trim_prefix(made[at - 1].cut_after).trim_suffix(made[at].cut_before)
+    staying = copy unicode.first_graphemes(made[at - 1].added, made[at - 1].cut_before.char_count())
+    added = made[at - 1].added.trim_prefix(staying) + kept + made[at].added
+    made[at] = Edit { ..made[at], cut_before: parts[at], added }
+    made[at - 1] = Edit { cut_before: made[at - 1].cut_before, added: staying }
   }
 
   found = Word(entry_of(spelling, parts, Int(prefix_count) % parts.size))

@@ -86,6 +86,15 @@ spec fn are_kept(kept: [Kept], parts: [Text], spelling: Str) -> Bool {
     and (every at in 1..kept.size { kept[at - 1].spelled_end <= kept[at].spelled_start })
 }
 
+// Whether they reach to the end of the last part, and of the spelling.
+spec fn are_all_kept(kept: [Kept], parts: [Text], spelling: Str) -> Bool {
+  are_kept(kept, parts, spelling)
+    and kept.size == parts.size
+    and parts.size > 0
+    and kept[parts.size - 1].end == parts[parts.size - 1].size
+    and kept[parts.size - 1].spelled_end == spelling.size
+}
+
 // Whether `kept` records a walk as far as this place.
 spec fn has_reached(kept: [Kept], place: Place) -> Bool {
   if place.part < 0 or kept.size != place.part + 1 { return false }
@@ -97,11 +106,8 @@ spec fn has_reached(kept: [Kept], place: Place) -> Bool {
 }
 
 spec fn fill_gaps(edits: [Edit], kept: [Kept], parts: [Text], spelling: Str) -> Bool {
-  are_kept(kept, parts, spelling)
-    and kept.size == parts.size
+  are_all_kept(kept, parts, spelling)
     and edits.size == parts.size - 1
-    and kept[edits.size].end == parts[edits.size].size
-    and kept[edits.size].spelled_end == spelling.size
     and every at in 0..edits.size {
       edits[at].cut_before.bytes == parts[at].bytes[kept[at].end..]
         and edits[at].added.bytes
