@@ -6,6 +6,10 @@ data Drop { part: Int, is_marked_after: Bool }
 
 Drop is Ordered
 
+spec fn is_at_a_join(drop: Drop, joins: [Join]) -> Bool {
+  0 < drop.part <= joins.size - Int(drop.is_marked_after)
+}
+
 // Returns a join, and the edit there that drops the last suffix that would do. That's the join
 // after the suffix, if either would serve. It's none if no suffix would do, or if the word is
 // regular. `regular_edits[i]` are those that the patterns allow at `joins[i]`.
@@ -23,27 +27,30 @@ pub fn find(
   var regular = Set.of([0]), after_plain = List<Int>(), after_drop = Map<Int, Drop>()
   plain: List<Edit> = [Edit {}]
   for at, part in parts {
+    invariant every _, drop in after_drop { is_at_a_join(drop, joins) }
+
     edits = regular_edits.get(at) else plain
-    var onward = List<(Int, Drop)>()
+
+    // Of the drops that lead to one place, the last is kept.
+    var onward = Map<Int, Drop>()
     for start, drop in after_drop {
-      for end in ends_of(part, start, edits, spelling) { onward.push((end, drop)) }
+      for end in ends_of(part, start, edits, spelling) {
+        if onward.get(end) is not some(other) or other < drop { onward[end] = drop }
+      }
     }
 
     is_suffix = at > 0 and joins[at - 1].side == :suffix and not part.is_empty()
     if is_suffix {
       for end in after_plain.flat_map(start => ends_of("", start, edits, spelling)) {
-        onward.push((end, Drop { part: at, is_marked_after: false }))
+        onward[end] = Drop { part: at, is_marked_after: false }
       }
 
       if at < joins.size {
-        for start in regular {
-          onward.push((start, Drop { part: at, is_marked_after: true }))
-        }
+        for start in regular { onward[start] = Drop { part: at, is_marked_after: true } }
       }
     }
 
-    // Of the drops that lead to one place, the last is kept.
-    after_drop = Map.of_pairs(onward.sorted_by(((_, drop)) => drop))
+    after_drop = onward
     starts = regular.keys()
     after_plain = starts.flat_map(start => ends_of(part, start, plain, spelling))
     regular = Set.of(starts.flat_map(start => ends_of(part, start, edits, spelling)))
@@ -62,8 +69,8 @@ pub fn find(
 fn ends_of(letters: Str, start: Int, edits: [Edit], spelling: Str) -> List<Int> {
   edits.filter_map(change => {
     kept = try letters.strip_suffix(change.cut_before)
-    rest =
-      try spelling.bytes.slice(start, spelling.size)?.strip_prefix(kept)?.strip_prefix(change.added)
+    unspelled = try spelling.bytes.slice(start, spelling.size)
+    rest = try unspelled.strip_prefix(kept)?.strip_prefix(change.added)
     some(spelling.size - rest.size)
   })
 }
