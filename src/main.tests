@@ -643,3 +643,14 @@ test "a part that loses its first letter is still rewritten by one exception" wi
     ]
   })
 }
+
+test "a practice mark doesn't show an answer in other capitals" with scenarios {
+  with_tool(() => {
+    input = "Paid = pay -ed\nrepaid = re- pay -ed\n"
+    outcome = run_command("--out book --paper a4 --practice", input: input)
+    expect outcome.exit_code == 0 and outcome.stderr.contains("'repaid'")
+    expect outcome.stdout == "page-1.svg\npractice-1.svg\nprint.html\n"
+    expect reader.page(saved_file("practice-1.svg")).panels[0].picture.labels()
+      == ["pay, [], ed", "re, pay, [], ed"]
+  })
+}

@@ -29,7 +29,12 @@ test "an exception loses its label if any finished word on the page follows its 
 
 test "letters that only happen to spell a finished word don't give it away" {
   expect label_on_page(["scription = scribe -ion", "rip = ripe"]) == "scribe → script"
-  expect label_on_page(["repaid = re- pay -ed", "PAID = PAY -ED"]) == "pay + ed → paid"
+}
+
+test "an exception loses its label for a word to write in any capitals" {
+  expect label_on_page(["repaid = re- pay -ed", "PAID = PAY -ED"]) == ""
+  expect label_on_page(["REPAID = RE- PAY -ED", "paid = pay -ed"]) == ""
+  expect label_on_page(["nowentby = no -by", "Went = go -ed"]) == ""
 }
 
 test "an exception with no arrow loses its label if it adds a finished word that isn't a part" {
