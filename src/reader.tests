@@ -309,6 +309,13 @@ pub fn all_text(svg: Str) -> List<Text> {
     .filter(text => not text.is_empty())
 }
 
+// All that a page says outside its tiles and titles. A screen reader's title is the description.
+pub fn text_outside_tiles_and_titles(svg: Str) -> List<Text> {
+  exempt: List<Str> = ["<text class=\"part\"", "<text class=\"title\"", "<desc>"]
+  others = svg.lines().filter(line => not exempt.any(start => line.starts_with(start)))
+  all_text(others.join("\n")).map(text => unescaped(text))
+}
+
 // The tiles and marks along each path, with an exception's label in brackets.
 pub fn Picture.labels(self) -> List<Text> {
   @routes().map(

@@ -1,4 +1,5 @@
 // These tests read the pages back from their SVG, and measure them in millimetres.
+import unicode
 import ./entries { Entry }
 import ./layout
 import ./panels
@@ -237,4 +238,81 @@ test "a meaning that's all blanks still fits its practice panel" {
   picture = read_pages(saved, "practice-")[0].panels[0].picture
   expect picture.meaning() == "_".repeat(45)
   picture.expect_everything_to_fit()
+}
+
+// Whatever isn't a letter ends a word, and a space stands at each end.
+fn in_capitals(text: Str) -> Text {
+  " {unicode.split_where(unicode.upper(text), c => not unicode.is_letter(c)).join(" ")} "
+}
+
+// Two are headings, and one has more letters in capitals.
+table Piece | letters: Str {
+  go        | "go"
+  ed        | "ed"
+  base      | "base"
+  suffix    | "suffix"
+  accented  | "éß"
+}
+
+type Capitals = lower | first | all
+type Link = joined | hyphen | apostrophe
+
+data Cased { piece: Piece, capitals: Capitals }
+
+fn Cased.text(self) -> Text {
+  letters = @piece.letters
+  match @capitals {
+    :lower => letters
+    :first => {
+      initial = unicode.first_graphemes(letters, 1)
+      unicode.upper(initial) + letters.trim_prefix(initial)
+    }
+    :all => unicode.upper(letters)
+  }
+}
+
+// A base like "go-ed" holds another word, as "well-being" does.
+data Compound { first: Cased, rest: (Link, Cased)? }
+
+fn Compound.text(self) -> Text {
+  (link, second) = @rest else return @first.text()
+  between = match link {
+    :joined => ""
+    :hyphen => "-"
+    :apostrophe => "'"
+  }
+
+  @first.text() + between + second.text()
+}
+
+data CasedWord { spelling: Compound, base: Compound, suffix: Cased?, meaning: Compound? }
+
+type CasedWords = List<CasedWord> where 1 <= it.size <= 6
+
+test "outside its tiles and titles, a page has no word to write, in any capitals" (
+  chosen: CasedWords,
+) {
+  list = chosen.map(drawn => Word(Entry {
+    spelling: drawn.spelling.text(),
+    prefixes: [],
+    base: drawn.base.text(),
+    suffixes: [drawn.suffix].filter_map(suffix => suffix?.text()),
+  }))
+
+  var meanings = Map<Text, Text>()
+  for drawn in chosen {
+    if drawn.meaning is some(meaning) { meanings[drawn.base.text()] = "as in {meaning.text()}" }
+  }
+
+  for page in pages.paginate(panels.make_panels(list, 8, :a4, meanings), :a4) {
+    asked = page.places.flat_map(place => place.panel.words)
+    parts = asked.flat_map(found => found.suffixes.map(affix => affix.letters) + [found.base])
+    shown = reader.text_outside_tiles_and_titles(files([page], :a4, true)[1].contents)
+    for found in asked {
+      if parts.has(found.spelling) { continue }
+      for text in shown {
+        expect not in_capitals(text).contains(in_capitals(found.spelling))
+      }
+    }
+  }
 }
