@@ -7,9 +7,8 @@
   README.md lists them.
 - It doesn't say when a family is large. Here that's more than 8 words, unless the user says
   otherwise. A word's "ending" is its suffixes, compared from the base outward.
-- What should a practice page show of a meaning that holds one of its finished words, as in
-  `hope: to be hopeful`? The ticket shows a meaning as typed, but rule 9 comes first. So that word
-  alone becomes blanks, "to be _______", and the answer page has the whole meaning.
+- Is a finished word "itself a part" if a tile has it in other capitals? Capitals count, so here it
+  isn't, which hides more. A page that asks for `Hope = hope` hides the mark "hope → Hop".
 
 ## Rules that must always hold
 1. Every word that I entered can be read across exactly one panel. In a workbook, that's on exactly
@@ -28,11 +27,13 @@
    `accusing = ad- cause -ing`.
 7. A warning never changes a panel or the exit code.
 8. No panel on a page is cut, overlaps another or enters a margin.
-9. A practice page never gives away one of its finished words, even in hidden text or to a screen
-   reader, unless that word is itself a part. The owner has settled that the program's fixed wording
-   doesn't count: a mark's "exception", the instruction, the page's number and a title's "(2 of 4)".
+9. Outside its tiles and titles, a practice page never gives away one of its finished words, in any
+   capitals, even in hidden text or to a screen reader, unless that word is itself a part. The owner
+   has settled that the program's fixed wording doesn't count: a mark's "exception", the instruction,
+   the page's number and a title's "(2 of 4)".
 10. A meaning is only ever shown on its own base's panels.
-11. A meaning never adds, removes or changes a word, a mark or a warning about spelling.
+11. A meaning never adds, removes or changes a word, a mark or a warning about spelling. But what a
+    practice page hides goes by the words on that page, even where a meaning has moved them.
 12. A list with no meanings gives the same output as it did before there were meanings, apart from
     faults that the owner has since had fixed.
 
@@ -80,11 +81,15 @@
 - A word that's too wide for the paper by itself counts as an ending that needs several panels, so it
   doesn't come between words that could share one. It's named once, with or without `--practice`.
 - On a page, the faint lines that divide a panel run from one of its margins to the other.
-- A practice page gives a word away if it shows the whole word, with the same capitals, and none of
-  that page's tiles is that word. So an exception with no arrow, such as "add went", says only
-  "exception" if "went" is to be written there. And the heading "prefix" is left off a page that asks
-  for `prefix = pre- fix`.
-- A screen reader is told only the base of a practice panel, and not its list of words.
+- A mark, a heading or a meaning gives a word away if it has the whole word, beside any punctuation,
+  as in "(Hopeful's)", and none of that page's tiles is that word. That goes for every word on the
+  page, of whichever family. A longer word, such as "hopefully", doesn't give "hopeful" away.
+- So "add went" says only "exception" if "went" is to be written there, as does a mark with that word
+  on either side of its arrow. The heading "prefix" is left off a page that asks for "Prefix".
+- A mark also says only "exception" if what follows its arrow is a finished word that's a part, with
+  the same capitals. So "hope → Hope" stays on a page that asks for "hope".
+- A screen reader is told only the base of a practice panel, and not its list of words. That's its
+  title, so it stays whole.
 - A colon in a comment gives no meaning. A `#` with no space before it is part of a meaning, as in
   `sharp: as in C# or F#`.
 - A meaning's base is read as a word's is, with accents normalized and an en dash as a hyphen. The
@@ -94,7 +99,4 @@
 - A base's first meaning stands, and each later one that differs is a mistake. A line with a mistake
   gives no word, so a meaning for a base that only that line has is reported too.
 - A meaning's 44 pixels count toward fitting the paper, so it can split a family or move a panel to
-  the next page. Rule 9 then goes by the words that end up on each page.
-- Unlike a mark or a heading, a meaning gives a word away in any capitals, since it may begin with
-  one, and beside any punctuation, as in "(Hopeful's)". That goes for every word on the page, of
-  whichever family. A longer word, such as "hopefully", doesn't give "hopeful" away.
+  the next page.

@@ -31,7 +31,8 @@ itself, its panel is shrunk just enough, and the command names it.
 print.html. The page with the same number is the answer key. Each finished word becomes a line to
 write on, and each regular mark is empty. An exception keeps its label, as in "duce → duct". But if
 that would give away a word on the page, as "mouse → mice" would, it says only "exception". A
-meaning stays as her clue, with blanks in place of any word that she has to write on that page.
+meaning stays as her clue, with blanks in place of any word that she has to write on that page. A
+word is hidden in any capitals, but tiles and titles stay whole.
 
 ## The word list
 Each line is a word, `=`, and its parts. A prefix ends with a hyphen, a suffix begins with one, and
@@ -159,10 +160,10 @@ proofs don't say how long a run takes, or that it has enough memory.
 - The pages. The reader checks their size, their numbers, and each panel's paths, place and width,
   for generated lists. It checks that only a panel of one word is shrunk, and just enough. A script
   has Chromium print print.html, if it's installed, and counts and measures the sheets.
-- What a practice page shows. The reader compares it with its key, shape by shape. That none of its
-  text, shown or not, is one of its finished words, unless that's a part, is tried on examples and
-  on generated lists. That includes meanings which name those words. NOTES.md says which fixed
-  wording isn't counted.
+- What a practice page shows. The reader compares it with its key, shape by shape. That no text
+  outside its tiles and titles, shown or not, has one of its finished words in any capitals, unless
+  that's a part, is tried on examples and on generated lists. That includes meanings which name
+  those words. NOTES.md says which fixed wording isn't counted.
 
 **Not checked**
 - Printing from any browser but Chromium, or on a real printer.

@@ -654,3 +654,13 @@ test "a practice mark doesn't show an answer in other capitals" with scenarios {
       == ["pay, [], ed", "re, pay, [], ed"]
   })
 }
+
+test "tiles and titles stay whole on a practice page" with scenarios {
+  with_tool(() => {
+    input = "well-being = well-being\nbeing = be -ing\n"
+    expect run_command("--out book --paper a4 --practice", input: input).exit_code == 0
+    pictures = reader.page(saved_file("practice-1.svg")).panels.map(panel => panel.picture)
+    expect pictures.map(picture => picture.title()) == ["well-being", "be"]
+    expect pictures.flat_map(picture => picture.labels()) == ["well-being", "be, ing"]
+  })
+}

@@ -3,46 +3,61 @@ import unicode
 import ./marks { Mark }
 import ./words { Word }
 
-// The finished words of one page. The secrets are those that aren't on any of its tiles.
+// The finished words of one page. The secrets are those that aren't on any of its tiles, as read.
 pub type Answers { words: List<Text>, secrets: List<Text> }
 
 pub fn Answers.new(list: [Word]) -> Answers {
   affixes = list.flat_map(word => word.prefixes + word.suffixes)
   parts = list.map(word => word.base) + affixes.map(affix => affix.letters)
   spellings = list.map(word => word.spelling)
-  Answers { words: spellings, secrets: spellings.filter(spelling => not parts.has(spelling)) }
+  secrets = spellings.filter(spelling => not parts.has(spelling))
+  Answers { words: spellings, secrets: secrets.map(secret => as_read(secret).join("")) }
 }
 
-// Whether the text has a secret as a whole word, as "add -went" has "went".
-pub fn Answers.are_given_away_by(self, text: Str) -> Bool {
-  @secrets.any(secret => spaced(text).contains(spaced(secret)))
-}
-
-fn spaced(text: Str) -> Text { " {text.replace("-", " ")} " }
-
-// She fills in a regular mark herself. She can't work out an exception, so that keeps its label,
-// unless the label is an answer.
-pub fn Answers.allow_label(self, mark: Mark) -> Bool {
-  if not mark.is_exception { return false }
-  (_, some(outcome)) =
-    mark.label().cut_text(marks.arrow) else return not @are_given_away_by(mark.label())
-
-  not @words.has(outcome) and not @are_given_away_by(outcome)
-}
-
-// A meaning, with a blank for each letter of any secret that it has as a whole word. It's free
-// text, so the word may have other capitals, or punctuation beside it.
-pub fn Answers.clue(self, meaning: Str) -> Text {
-  var shown = unicode.graphemes(meaning).map(letter => copy letter)
-  letters = as_read(meaning)
-  for secret in @secrets {
-    hidden = as_read(secret)
-    for start in 0..=letters.size - hidden.size {
-      end = start + hidden.size
-      if letters[start..end] == hidden and is_edge(letters, start) and is_edge(letters, end) {
-        for at in start..end { shown[at] = "_" }
+// Where the text has a secret as a whole word, in any capitals and beside any punctuation. Each
+// place is a start and an end, counted in the characters that she sees.
+fn Answers.find_in(self, text: Str) -> List<(Int, Int)> {
+  letters = as_read(text)
+  var found = List<(Int, Int)>()
+  for start in 0..letters.size {
+    if not is_edge(letters, start) { continue }
+    for secret in @secrets {
+      if end_of(secret, letters, start) is some(end) and is_edge(letters, end) {
+        found.push((start, end))
       }
     }
+  }
+
+  found
+}
+
+// Returns none unless the secret begins here. One character may read as several, as ß does.
+fn end_of(secret: Str, letters: [Text], start: Int) -> Int? {
+  var rest = secret, end = start
+  while not rest.is_empty() {
+    rest = try rest.strip_prefix(try letters.get(end))
+    end += 1
+  }
+
+  end
+}
+
+pub fn Answers.are_given_away_by(self, text: Str) -> Bool { not @find_in(text).is_empty() }
+
+// She fills in a regular mark herself. She can't work out an exception, so that keeps its label,
+// unless the label gives a word away, or leads to a finished word that's also a part.
+pub fn Answers.allow_label(self, mark: Mark) -> Bool {
+  if not mark.is_exception { return false }
+  label = mark.label()
+  leads_to_word = label.cut_text(marks.arrow).1 is some(outcome) and @words.has(outcome)
+  not leads_to_word and not @are_given_away_by(label)
+}
+
+// A meaning, with a blank for each letter of any secret that it has.
+pub fn Answers.clue(self, meaning: Str) -> Text {
+  var shown = unicode.graphemes(meaning).map(letter => copy letter)
+  for (start, end) in @find_in(meaning) {
+    for at in start..end { shown[at] = "_" }
   }
 
   shown.join("")
@@ -53,7 +68,7 @@ fn as_read(text: Str) -> List<Text> {
   unicode.graphemes(text).map(letter => match letter {
     "’" => "'"
     "-" | "–" | "‐" | "‑" | "\u{a0}" => " "
-    else => unicode.fold_full(unicode.nfc(letter))
+    else => unicode.fold_full(unicode.nfd(letter))
   })
 }
 

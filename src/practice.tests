@@ -37,6 +37,21 @@ test "an exception loses its label for a word to write in any capitals" {
   expect label_on_page(["nowentby = no -by", "Went = go -ed"]) == ""
 }
 
+test "an exception loses its label for a word to write on either side of its arrow" {
+  expect label_on_page(["well-beins = well-being -s", "being = be -ing"]) == ""
+  expect label_on_page(["Hoping = hope -ing", "Hope = hope"]) == ""
+}
+
+test "a word that's itself a part only takes a label that leads to it, with the same capitals" {
+  expect label_on_page(["Hopeful = hope -ful", "hope"]) == "hope → Hope"
+  expect label_on_page(["Hopeful = hope -ful", "Hope"]) == ""
+}
+
+test "a heading gives a word away in any capitals" {
+  expect Answers([word("Prefix = Pre- fix")]).are_given_away_by("prefix")
+  expect not Answers([word("Prefixes = Pre- fix -s")]).are_given_away_by("prefix")
+}
+
 test "an exception with no arrow loses its label if it adds a finished word that isn't a part" {
   expect label_on_page(["nowentby = no -by", "went = go -ed"]) == ""
   expect label_on_page(["no-went-by = no -by", "went = go -ed"]) == ""
@@ -82,4 +97,8 @@ test "a word is blanked however it was typed, and each time" {
 test "words that overlap in a meaning are both blanked" {
   list = ["a-b = a -b", "b-c = b -c"].map(word)
   expect Answers(list).clue("a-b-c d") == "_____ d"
+}
+
+test "a word is blanked even if its capitals have more letters" {
+  expect Answers([word("maße = maß -e")]).clue("MASSE, Maße, mas") == "_____, ____, mas"
 }

@@ -240,9 +240,11 @@ test "a meaning that's all blanks still fits its practice panel" {
   picture.expect_everything_to_fit()
 }
 
-// Whatever isn't a letter ends a word, and a space stands at each end.
-fn in_capitals(text: Str) -> Text {
-  " {unicode.split_where(unicode.upper(text), c => not unicode.is_letter(c)).join(" ")} "
+// A space or an apostrophe ends a word, and a hyphen reads as a space.
+fn has_in_any_capitals(text: Str, wanted: Str) -> Bool {
+  shown = unicode.upper(" {text} ").replace("-", " ")
+  letters = unicode.upper(wanted).replace("-", " ")
+  [" ", "'"].any(before => [" ", "'"].any(after => shown.contains("{before}{letters}{after}")))
 }
 
 // Two are headings, and one has more letters in capitals.
@@ -310,9 +312,7 @@ test "outside its tiles and titles, a page has no word to write, in any capitals
     shown = reader.text_outside_tiles_and_titles(files([page], :a4, true)[1].contents)
     for found in asked {
       if parts.has(found.spelling) { continue }
-      for text in shown {
-        expect not in_capitals(text).contains(in_capitals(found.spelling))
-      }
+      for text in shown { expect not has_in_any_capitals(text, found.spelling) }
     }
   }
 }
