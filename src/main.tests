@@ -365,11 +365,8 @@ test "a workbook has the same warnings and exit codes as single panels" with sce
   with_tool(() => {
     single = run_command("--out {folder}", input: input)
     outcome = run_command("--out {folder} --paper a4", input: input)
-    left_over = single.stdout.lines()
-      .sorted()
-      .map(name => "word-panels: {name} is also in the folder, and isn't from this list\n")
     expect outcome.exit_code == single.exit_code
-    expect outcome.stderr == single.stderr + left_over.join("")
+    expect outcome.stderr == single.stderr + left_over(single.stdout.lines().sorted())
     expect single.stdout.lines().all(name => saved_file(name).contains("<desc>"))
   })
 }
@@ -662,5 +659,31 @@ test "tiles and titles stay whole on a practice page" with scenarios {
     pictures = reader.page(saved_file("practice-1.svg")).panels.map(panel => panel.picture)
     expect pictures.map(picture => picture.title()) == ["well-being", "be"]
     expect pictures.flat_map(picture => picture.labels()) == ["well-being", "be, ing"]
+  })
+}
+
+fn left_over(names: [Str]) -> Text {
+  names
+    .map(name => "word-panels: {name} is also in the folder, and isn't from this list\n")
+    .join("")
+}
+
+test "panels and a workbook can share a folder, and each points out the other" with scenarios {
+  with_tool(() => {
+    old_book = "<p>Last week's workbook</p>\n"
+    scenarios.write_file("book/page-1.svg", "<svg/>\n")
+    scenarios.write_file("book/print.html", old_book)
+    input = "pages = page -s\nPractices = Practice -s\nPage\npageant\n"
+    expect run_command("--out book", input: input) == CommandResult {
+      stdout: "page_1.svg\npractice_1.svg\npage_2.svg\npageant-1.svg\n",
+      stderr: left_over(["page-1.svg", "print.html"]),
+    }
+
+    expect saved_file("page-1.svg") == "<svg/>\n" and saved_file("print.html") == old_book
+    expect run_command("--out book --paper a4 --practice", input: "hoping = hope -ing\n")
+      == CommandResult {
+        stdout: "page-1.svg\npractice-1.svg\nprint.html\n",
+        stderr: left_over(["page_1.svg", "page_2.svg", "pageant-1.svg", "practice_1.svg"]),
+      }
   })
 }
