@@ -687,3 +687,42 @@ test "panels and a workbook can share a folder, and each points out the other" w
       }
   })
 }
+
+// A base is made from the name of one of the workbook's files, whatever those are called.
+data Namesake { file: u8, has_number: Bool, capitals: u8 }
+
+fn Namesake.line(self, names: [Str]) -> Text {
+  stem = names[Int(@file) % names.size].cut('.').0
+  letters = if @has_number { stem } else { stem.cut('-').0 }
+  count = Int(@capitals) % (letters.size + 1)
+  base = letters[..count].upper_ascii() + letters[count..]
+  "{base} = {base}\n"
+}
+
+type Namesakes = List<Namesake> where 1 <= it.size <= 6
+
+test "neither panels nor a workbook replace the other's files, and each names them all" (
+  namesakes: Namesakes,
+) with scenarios {
+  with_tool(() => {
+    save_book = "--out book --paper a4 --practice"
+    book = run_command(save_book, input: five_families)
+    book_names = book.stdout.lines()
+    book_files = book_names.map(name => saved_file(name))
+
+    input = namesakes.map(namesake => namesake.line(book_names)).join("")
+    single = run_command("--out book", input: input)
+    panel_names = single.stdout.lines()
+    panel_files = panel_names.map(name => saved_file(name))
+    expect book_names.map(name => saved_file(name)) == book_files
+    expect single.exit_code == 0 and single.stderr == left_over(book_names.sorted())
+
+    // Many disks can't tell capitals apart.
+    all_names = book_names + panel_names
+    expect Set.of(all_names.map(name => name.lower_ascii())).size == all_names.size
+
+    expect run_command(save_book, input: five_families)
+      == CommandResult { stdout: book.stdout, stderr: left_over(panel_names.sorted()) }
+    expect panel_names.map(name => saved_file(name)) == panel_files
+  })
+}
