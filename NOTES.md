@@ -36,6 +36,7 @@
     practice page hides goes by the words on that page, even where a meaning has moved them.
 12. A list with no meanings gives the same output as it did before there were meanings, apart from
     faults that the owner has since had fixed.
+13. Saving panels never replaces a workbook's file, nor the reverse.
 
 ## Other rules that a user would notice
 - Every mistake in a list is reported with its line, and then nothing is drawn. A list with no words
@@ -77,7 +78,8 @@
   before it, as in `mice = mouse`, or a known prefix change is there, as in `effect = ex- fact`.
 - For sorting and splitting, "effect" has no ending, though it ends in a mark. "mice" has its own.
 - `--out` makes the folder, replaces files of the same name and prints the names. It removes
-  nothing, and points out any other SVG files there. A file is named for its base, in lower case.
+  nothing, and points out any other SVG files there, and a print.html that it didn't write. A file is
+  named for its base, in lower case.
 - A word that's too wide for the paper by itself counts as an ending that needs several panels, so it
   doesn't come between words that could share one. It's named once, with or without `--practice`.
 - On a page, the faint lines that divide a panel run from one of its margins to the other.

@@ -23,6 +23,10 @@ read, and 3 if the panels or any other output can't be written.
 page-1.svg, page-2.svg and so on. The last file, print.html, has them all and needs no other file.
 Print it from a browser, at a scale of 100%, to get one page to a sheet at its true size.
 
+Single panels can share a workbook's folder. Those for the bases "page" and "practice", in any
+capitals, are named page_1.svg, practice_1.svg and so on, so neither replaces the other's files. A
+run points out any SVG file or print.html in the folder that it didn't write.
+
 Panels have 5 pixels to a millimetre, and go down the page 6 mm apart, inside margins of 10 mm. A
 family is split until each panel suits both `--max-words` and the paper. If one word is too wide by
 itself, its panel is shrunk just enough, and the command names it.
@@ -156,7 +160,8 @@ proofs don't say how long a run takes, or that it has enough memory.
   own panels, on the sheet and on pages. On generated lists, a meaning changes no path, mark or
   warning.
 - Saving. The same reader reads the printed sheet and the saved files, for generated lists. A
-  script checks that output which is lost to a full disk gives exit code 3.
+  script checks that output which is lost to a full disk gives exit code 3. That panels and a
+  workbook leave each other's files alone is tried with bases made from the workbook's file names.
 - The pages. The reader checks their size, their numbers, and each panel's paths, place and width,
   for generated lists. It checks that only a panel of one word is shrunk, and just enough. A script
   has Chromium print print.html, if it's installed, and counts and measures the sheets.

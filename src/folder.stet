@@ -16,13 +16,16 @@ fn file_names(bases: [Text]) -> List<Text> {
   for base in bases {
     stem = copy unicode.fold_full(base).first_bytes(max_stem_bytes)
     used.increment(stem)
-    names.push("{stem}-{used[stem]}.svg")
+
+    // A workbook has page-1.svg, and no base can hold an underscore.
+    separator = if stem is "page" | "practice" { "_" } else { "-" }
+    names.push("{stem}{separator}{used[stem]}.svg")
   }
 
   names
 }
 
-// `others` are the SVG files in the folder that this run didn't write.
+// `others` are the SVG files and any print.html in the folder that this run didn't write.
 pub data Saved { names: List<Text>, others: List<Text> }
 
 pub fn save_panels(all_panels: [Panel], folder: Path) -> Saved {
@@ -42,7 +45,9 @@ fn save(folder: Path, names: [Text], contents_of: fn(Int) -> Text) -> Saved {
   }
 
   written = Set.of(names)
-  others = io.list_names(folder).filter(name => name.ends_with(".svg") and not written.has(name))
+  others = io.list_names(folder).filter(
+    name => (name.ends_with(".svg") or name == workbook.print_name) and not written.has(name)
+  )
   Saved { names, others }
 }
 

@@ -6,6 +6,8 @@ import ./svg { Card }
 
 pub data File { name: Text, contents: Text }
 
+pub const print_name = "print.html"
+
 // The files are in the order in which they're saved and printed.
 pub fn files(all_pages: [Page], sheet: Paper, has_practice: Bool) -> List<File> {
   var pictures = numbered("Page", all_pages, sheet)
@@ -15,7 +17,7 @@ pub fn files(all_pages: [Page], sheet: Paper, has_practice: Bool) -> List<File> 
 
   whole = printable(pictures.map(picture => picture.image), sheet)
   pictures.map(picture => File { name: picture.name, contents: picture.image.xml() })
-    + [File { name: "print.html", contents: whole.into_text() }]
+    + [File { name: print_name, contents: whole.into_text() }]
 }
 
 data Picture { name: Text, image: Html }
