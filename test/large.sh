@@ -34,6 +34,17 @@ awk 'BEGIN { for (i = 0; i < 200; i++) { w = w "re-"; p = p "re- " }; print w "s
 "$PROGRAM" chain.txt > sheet.svg 2> err
 test "$(grep -c '>hyphen<' sheet.svg)" = 200
 
+# A thousand suffixes, of which any could be the one that's dropped.
+awk 'BEGIN { for (i = 0; i < 1000; i++) { w = w "s"; p = p " -s" }; print "a" w " = a" p " -s" }' > dropped.txt
+"$PROGRAM" dropped.txt > sheet.svg 2> err
+test "$(grep -c '<rect class="exception"' sheet.svg)" = 1
+
+# Many words with a ligature, whose base changes at both ends.
+awk 'BEGIN { for (i = 0; i < 20000; i++) print "ex\357\254\201" i "ction = ex- sfi" i "gue -ion" }' > pasted.txt
+"$PROGRAM" pasted.txt > sheet.svg 2> err
+test "$(grep -c '<rect class="exception"' sheet.svg)" = 20000
+test "$(grep -c "'exfi" err)" = 20000
+
 # Many words with a missed change.
 awk 'BEGIN { for (i = 0; i < 20000; i++) print i "hopeing = " i "hope -ing" }' > missed.txt
 "$PROGRAM" missed.txt > sheet.svg 2> err
