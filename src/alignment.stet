@@ -1,13 +1,15 @@
 // Lines a word's parts up with its spelling, to find what happened at each join.
 //
-// It's a search for the cheapest way to walk through the parts and the spelling together. Keeping a
-// letter is free, a regular change is cheap, and an exception, which can explain anything, is dear.
-// But if dropping one suffix is the only exception that a word needs, that's as cheap as a regular
-// change.
+// src/search.stet finds the cheapest way to do that, but the cheapest can mislead a reader. So this
+// module corrects it, in this order:
+// 1. If dropping one suffix is the only exception that the word needs, that's made as cheap as a
+//    regular change, and steps 2 and 3 are left out.
+// 2. Known prefix changes are pinned, so that no exception takes them in.
+// 3. A part that two exceptions would rewrite has its first letter pinned, if the word has it.
+// 4. Any two exceptions that still rewrite one part are merged.
 //
-// If the cheapest walk would mislead a reader, some parts are pinned to the places in the spelling
-// where they have to begin, and the search runs again. Last, any two exceptions that still rewrite
-// the same part are made one.
+// To pin a part is to say where in the spelling it has to begin. After any new pin, the search runs
+// again, and the corrections go on from step 2.
 must only panic explicitly
 
 part proofs/alignment
@@ -35,7 +37,14 @@ pub fn align(parts: [Text], joins: [Join], spelling: Str) -> Alignment {
     }
   }
 
-  var kept = search_with_pins(parts, joins, spelling)
+  var cheap_edits = joins.map(join => join.regular_changes().map(change => change.letters))
+  var kept = if dropping.find(parts, joins, cheap_edits, spelling) is some((at, drop)) {
+    cheap_edits[at].push(drop)
+    search.cheapest(parts, cheap_edits, spelling, Map())
+  } else {
+    search_with_pins(parts, joins, cheap_edits, spelling)
+  }
+
   merge_rewrites(edit kept, parts, joins, spelling)
   edits = List.filled_by(joins.size, at => edit_at(at, kept, parts, spelling))
   proof gaps_spell(parts, spelling, kept, edits, joins.size)
@@ -47,27 +56,23 @@ pub fn align(parts: [Text], joins: [Join], spelling: Str) -> Alignment {
 }
 
 // The letters that the cheapest walk keeps, once nothing more needs to be pinned.
-fn search_with_pins(parts: [Text], joins: [Join], spelling: Str) -> List<Kept> {
-  proved require joins.size > 0, parts.size == joins.size + 1
+fn search_with_pins(
+  parts: [Text],
+  joins: [Join],
+  cheap_edits: [List<Edit>],
+  spelling: Str,
+) -> List<Kept> {
+  proved require joins.size > 0, parts.size == joins.size + 1, cheap_edits.size == joins.size
   claim are_all_kept(result, parts, spelling)
-
-  var cheap_edits = joins.map(join => join.regular_changes().map(change => change.letters))
-  drop = dropping.find(parts, joins, cheap_edits, spelling)
-  if drop is some((at, letters)) { cheap_edits[at].push(letters) }
 
   // A pin is never moved, so there are no more rounds than parts.
   var pins = Map<Int, Int>()
   loop {
     kept = search.cheapest(parts, cheap_edits, spelling, pins)
-    pin_count = pins.size
-    regular =
-      List.filled_by(joins.size, at => is_regular(joins[at], edit_at(at, kept, parts, spelling)))
-    if drop is none and regular.has(false) {
-      pin_changed_prefixes(edit pins, joins, kept, spelling)
-      if pins.size == pin_count { pin_first_letters(edit pins, parts, joins, kept, spelling) }
-    }
-
-    if pins.size == pin_count { return kept }
+    if not has_exception(kept, parts, joins, spelling) { return kept }
+    if pin_changed_prefixes(edit pins, joins, kept, spelling) { continue }
+    if pin_first_letters(edit pins, parts, joins, kept, spelling) { continue }
+    return kept
   }
 }
 
@@ -82,13 +87,26 @@ fn edit_at(join: Int, kept: [Kept], parts: [Text], spelling: Str) -> Edit {
   }
 }
 
+fn is_regular(join: Join, letters: Edit) -> Bool { join.classify(letters).kind != :exception }
+
+fn has_exception(kept: [Kept], parts: [Text], joins: [Join], spelling: Str) -> Bool {
+  proved require parts.size == joins.size + 1, are_all_kept(kept, parts, spelling)
+
+  for at, join in joins {
+    if not is_regular(join, edit_at(at, kept, parts, spelling)) { return true }
+  }
+
+  false
+}
+
 // A known prefix change keeps its own mark, so "effect" has x → f, and then "fact → fect". The
-// prefix and the next part are pinned, which leaves just that change between them.
-fn pin_changed_prefixes(edit pins: Pins, joins: [Join], kept: [Kept], spelling: Str) {
+// prefix and the next part are pinned, which leaves just that change between them. Returns whether
+// there's a new pin.
+fn pin_changed_prefixes(edit pins: Pins, joins: [Join], kept: [Kept], spelling: Str) -> Bool {
   proved require kept.size == joins.size + 1
 
-  // This is where the prefixes so far end.
-  var earliest = 0
+  // `earliest` is where the prefixes so far end.
+  var earliest = 0, has_new_pin = false
   for at, join in joins {
     if join.side != :prefix { break }
 
@@ -103,10 +121,13 @@ fn pin_changed_prefixes(edit pins: Pins, joins: [Join], kept: [Kept], spelling: 
     if shown is some(extent) and not pins.has(at + 1) {
       pins[at] = extent.start
       pins[at + 1] = extent.end
+      has_new_pin = true
     }
 
     earliest = pins.get(at + 1) else plain_end else kept[at].spelled_end
   }
+
+  has_new_pin
 }
 
 // Returns none unless the spelling has these letters here.
@@ -116,7 +137,12 @@ fn end_of(letters: Str, spelling: Str, start: Int) -> Int? {
 }
 
 // Two exceptions that each rewrite one end of a part would disagree, as "nounce → nunce" and
-// "nounce → nounci" do.
+// "nounce → nounci" do. Steps 3 and 4 both prevent that, and neither is enough alone.
+//
+// A pin gives better marks, since the search then knows which letters are the part's. Merging only
+// guesses, and would give `enunciate = ex- nounce -ate` the marks "ex → en" and "nounce → unci".
+// But a part that loses its first letter can't be pinned, and the search may have to break a pin.
+// So it's merging that makes the rule always hold.
 fn is_rewritten_twice(at: Int, kept: [Kept], parts: [Text], joins: [Join], spelling: Str) -> Bool {
   proved require 0 < at < joins.size,
     parts.size == joins.size + 1,
@@ -127,13 +153,18 @@ fn is_rewritten_twice(at: Int, kept: [Kept], parts: [Text], joins: [Join], spell
     and not is_regular(joins[at], edit_at(at, kept, parts, spelling))
 }
 
-fn is_regular(join: Join, letters: Edit) -> Bool { join.classify(letters).kind != :exception }
-
 // If the first of two such exceptions leaves the part's first letter in the word, that's pinned,
-// and the exception after the part takes both changes.
-fn pin_first_letters(edit pins: Pins, parts: [Text], joins: [Join], kept: [Kept], spelling: Str) {
+// and the exception after the part takes both changes. Returns whether there's a new pin.
+fn pin_first_letters(
+  edit pins: Pins,
+  parts: [Text],
+  joins: [Join],
+  kept: [Kept],
+  spelling: Str,
+) -> Bool {
   proved require parts.size == joins.size + 1, are_all_kept(kept, parts, spelling)
 
+  var has_new_pin = false
   for at in 1..joins.size {
     if pins.has(at) or not is_rewritten_twice(at, kept, parts, joins, spelling) { continue }
 
@@ -141,10 +172,13 @@ fn pin_first_letters(edit pins: Pins, parts: [Text], joins: [Join], kept: [Kept]
     for place in kept[at - 1].spelled_end..=kept[at].spelled_start {
       if spelling.slice(place, spelling.size)?.chars.first() == first_letter {
         pins[at] = place
+        has_new_pin = true
         break
       }
     }
   }
+
+  has_new_pin
 }
 
 // Any part that's still rewritten twice keeps no letters, so the exception after it replaces it
