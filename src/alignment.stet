@@ -16,12 +16,13 @@ part proofs/alignment
 
 import ./changes { Edit, Join }
 import ./dropping
-import ./search { Kept, Pins, are_all_kept, are_kept }
+import ./search { Constraints, Kept, Pins, are_all_kept, are_kept }
 
 // For each join, its edit and the byte of the spelling at which that ends.
 pub data Alignment { edits: List<Edit>, ends: List<Int> }
 
-// `joins[i]` is between `parts[i]` and `parts[i + 1]`.
+// `joins[i]` is between `parts[i]` and `parts[i + 1]`. The last part may be empty, to give the word
+// a join at its end. See `closed_end_join`.
 pub fn align(parts: [Text], joins: [Join], spelling: Str) -> Alignment {
   require joins.size > 0, parts.size == joins.size + 1
   claim result.edits.size == joins.size and result.ends.size == joins.size
@@ -40,7 +41,7 @@ pub fn align(parts: [Text], joins: [Join], spelling: Str) -> Alignment {
   var cheap_edits = joins.map(join => join.regular_changes().map(change => change.letters))
   var kept = if dropping.find(parts, joins, cheap_edits, spelling) is some((at, drop)) {
     cheap_edits[at].push(drop)
-    search.cheapest(parts, cheap_edits, spelling, Map())
+    search.cheapest(parts, cheap_edits, spelling, constraints(parts, Map()))
   } else {
     search_with_pins(parts, joins, cheap_edits, spelling)
   }
@@ -68,12 +69,25 @@ fn search_with_pins(
   // A pin is never moved, so there are no more rounds than parts.
   var pins = Map<Int, Int>()
   loop {
-    kept = search.cheapest(parts, cheap_edits, spelling, pins)
+    kept = search.cheapest(parts, cheap_edits, spelling, constraints(parts, pins))
     if not has_exception(kept, parts, joins, spelling) { return kept }
     if pin_changed_prefixes(edit pins, joins, kept, spelling) { continue }
     if pin_first_letters(edit pins, parts, joins, kept, spelling) { continue }
     return kept
   }
+}
+
+fn constraints(parts: [Text], pins: Pins) -> Constraints {
+  Constraints { pins, closed_join: closed_end_join(parts, pins) }
+}
+
+// `Word.new` may put an empty part after a base with no suffix, so that a mark can follow the base.
+// An exception only goes there if it can't go before the base: when the base is the first part, as
+// in "mice = mouse", or is pinned, as in "effect = ex- fact". Otherwise this returns that join.
+fn closed_end_join(parts: [Text], pins: Pins) -> Int? {
+  if parts.last() != some("") { return none }
+  base_at = parts.size - 2
+  if base_at > 0 and not pins.has(base_at) { base_at } else { none }
 }
 
 // All that lies between the letters kept from the two parts at this join.

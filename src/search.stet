@@ -10,8 +10,8 @@ import ./changes { Edit }
 
 // Costs are compared by their first field, and each later one only breaks a tie.
 data Cost {
-  // A pin is a cost and not a wall, so there's always a walk.
-  broken_pins: Int = 0,
+  // A constraint is a cost and not a wall, so there's always a walk.
+  broken_constraints: Int = 0,
 
   // The bytes that exceptions cut or add. As this comes before the counts, a regular word gets no
   // exception, and changes at two joins aren't run together to save a mark.
@@ -29,7 +29,7 @@ Cost is Ordered
 
 fn Cost.plus(self, other: Cost) -> Cost? {
   Cost {
-    broken_pins: try @broken_pins.checked_add(other.broken_pins),
+    broken_constraints: try @broken_constraints.checked_add(other.broken_constraints),
     touched: try @touched.checked_add(other.touched),
     exceptions: try @exceptions.checked_add(other.exceptions),
     cut_after: try @cut_after.checked_add(other.cut_after),
@@ -49,33 +49,41 @@ pub data Kept { start: Int, end: Int, spelled_start: Int, spelled_end: Int }
 // For each part that's pinned, the byte of the spelling at which its first letter has to be.
 pub type Pins = Map<Int, Int>
 
+// What a walk obeys if it can. No exception may be at the closed join.
+pub data Constraints { pins: Pins, closed_join: Int? }
+
 // The letters of each part that the cheapest walk keeps. `cheap_edits[i]` are for the join between
 // `parts[i]` and `parts[i + 1]`.
-pub fn cheapest(parts: [Text], cheap_edits: [List<Edit>], spelling: Str, pins: Pins) -> List<Kept> {
+pub fn cheapest(
+  parts: [Text],
+  cheap_edits: [List<Edit>],
+  spelling: Str,
+  constraints: Constraints,
+) -> List<Kept> {
   proved require cheap_edits.size > 0, parts.size == cheap_edits.size + 1
   claim are_all_kept(result, parts, spelling)
 
-  kept_letters(cheapest_walk(parts, cheap_edits, spelling, pins), parts, spelling)
+  kept_letters(cheapest_walk(parts, cheap_edits, spelling, constraints), parts, spelling)
 }
 
-fn breaks_pin(from: Place, to: Place, parts: [Text], pins: Pins) -> Bool {
-  if to.part != from.part {
-    return pins.get(to.part) is some(spelled) and to != Place { part: to.part, offset: 0, spelled }
-  }
-
-  // An empty part stands for the word's end. A change only goes there if it can't go before its
-  // part, which is so for the first part, and for one that's pinned.
-  opens_exception = from.offset is not none and to.offset is none
-  is_at_end = to.part == parts.size - 2 and parts.last() == some("")
-  opens_exception and is_at_end and to.part > 0 and not pins.has(to.part)
+fn Constraints.are_broken_by(self, from: Place, to: Place) -> Bool {
+  breaks_pin(from, to, @pins) or (opens_exception(from, to) and @closed_join == some(from.part))
 }
+
+fn breaks_pin(from: Place, to: Place, pins: Pins) -> Bool {
+  to.part != from.part
+    and pins.get(to.part) is some(spelled)
+    and to != Place { part: to.part, offset: 0, spelled }
+}
+
+fn opens_exception(from: Place, to: Place) -> Bool { from.offset is not none and to.offset is none }
 
 // Dijkstra's algorithm. The graph is never built, since a regular word visits very little of it.
 fn cheapest_walk(
   parts: [Text],
   cheap_edits: [List<Edit>],
   spelling: Str,
-  pins: Pins,
+  constraints: Constraints,
 ) -> List<Place> {
   proved require cheap_edits.size > 0, parts.size == cheap_edits.size + 1
   claim is_walk(result, parts, spelling)
@@ -110,8 +118,8 @@ fn cheapest_walk(
         or (any move in onward[at..] { progress(move.1, parts, spelling) > furthest })
 
       if not came_from.has(to) {
-        broken_pins = Int(breaks_pin(step.to, to, parts, pins))
-        total = step.cost.plus(Cost { ..cost, broken_pins })
+        broken_constraints = Int(constraints.are_broken_by(step.to, to))
+        total = step.cost.plus(Cost { ..cost, broken_constraints })
           else panic("no word is long enough to cost this much")
         queue.push(Step { cost: total, from: step.to, to }, is_cheaper)
       }
