@@ -6,11 +6,17 @@ import unicode
 // Both lists are in reading order, and their parts have no hyphens. Only the base may hold some.
 pub data Entry { spelling: Text, prefixes: List<Text>, base: Text, suffixes: List<Text> }
 
-pub data Meaning { base: Text, text: Text }
+data Meaning { base: Text, text: Text }
+
+// The meanings are by base.
+pub data WordList { entries: List<Entry>, meanings: Map<Text, Text> }
+
+// What to tell the user about a list that can't be used.
+pub data BadList { messages: List<Text> }
 
 const max_meaning_length = 45
 
-pub type Mistake =
+type Mistake =
   | no_equals_sign
   | not_one_word
   | bad_character(Char)
@@ -30,7 +36,7 @@ pub type Mistake =
 const example = "as in: unhopeful = un- hope -ful"
 const meaning_example = "as in: duce: to lead or bring"
 
-pub fn Mistake.message(self) -> Text {
+fn Mistake.message(self) -> Text {
   match self {
     :no_equals_sign => "put = between the word and its parts, {example}"
     :not_one_word => "put one word before the =, {example}"
@@ -57,8 +63,40 @@ fn describe(c: Char) -> Text {
   if unicode.is_printable(c) { "'{c}'" } else { "the hidden character U+{Int(c).hex(4)}" }
 }
 
+// Every mistake is reported at once, so that the list can be mended in one go.
+pub fn parse_list(input: [u8]) -> WordList {
+  typed = input.utf8()
+    else fail BadList { messages: ["save the word list as plain text, in UTF-8"] }
+  text = without_ligatures(typed)
+  var entries = List<Entry>(), given = List<(Int, Meaning)>(), mistakes = List<(Int, Mistake)>()
+  for index, line in lines_of(text) {
+    {
+      if parse_meaning(line) is some(meaning) {
+        given.push((index, meaning))
+      } else if parse_entry(line) is some(entry) {
+        entries.push(entry)
+      }
+    } catch mistake {
+      mistakes.push((index, mistake))
+    }
+  }
+
+  // A meaning may come before its words, so it's only checked against them now.
+  bases = Set.of(entries.map(entry => entry.base))
+  var meanings = Map<Text, Text>()
+  for (index, meaning) in given {
+    meaning.add_to(edit meanings, bases) catch mistake { mistakes.push((index, mistake)) }
+  }
+
+  mistakes.sort_by(((index, _)) => index)
+  messages = mistakes.map(((index, mistake)) => "line {index + 1}: {mistake.message()}")
+  if not messages.is_empty() { fail BadList { messages } }
+  if entries.is_empty() { fail BadList { messages: ["the list has no words"] } }
+  WordList { entries, meanings }
+}
+
 // Text that's pasted from a PDF may have one character for letters that were printed joined.
-pub fn without_ligatures(list: Str) -> Text {
+fn without_ligatures(list: Str) -> Text {
   var plain = ""
   for c in list.chars {
     if c is '\u{fb00}'..='\u{fb06}' { plain.add(unicode.nfkc("{c}")) } else { plain.push_char(c) }
@@ -68,7 +106,7 @@ pub fn without_ligatures(list: Str) -> Text {
 }
 
 // Spreadsheets and word processors have more ways to end a line than `lines` knows.
-pub fn lines_of(list: Str) -> List<Str> {
+fn lines_of(list: Str) -> List<Str> {
   list.lines().flat_map(line => unicode.split_where(line, c => ends_a_line(c)))
 }
 
@@ -80,7 +118,7 @@ fn ends_a_line(c: Char) -> Bool {
 fn normalized(text: Str) -> Text { unicode.nfc(unicode.trim(text)).replace("–", "-") }
 
 // Returns none unless the line has a colon before any equals sign or comment.
-pub fn parse_meaning(line: Str) -> Meaning? {
+fn parse_meaning(line: Str) -> Meaning? {
   if not line.has(':') { return none }
   (before, some(after)) = before_comment(line).cut(':') else return none
   if before.has('=') { return none }
@@ -102,7 +140,7 @@ pub fn parse_meaning(line: Str) -> Meaning? {
 }
 
 // Puts it with the meanings from earlier lines. `bases` are those of all the list's words.
-pub fn Meaning.add_to(self, edit meanings: Map<Text, Text>, bases: Set<Text>) {
+fn Meaning.add_to(self, edit meanings: Map<Text, Text>, bases: Set<Text>) {
   // It only goes under its own base, and never replaces a meaning.
   claim every other: Text {
     if other != @base or (old meanings).has(other) {
@@ -131,7 +169,7 @@ fn before_comment(line: Str) -> Str {
 }
 
 // Reads a line that gives no meaning. Returns none if it's blank or only a comment.
-pub fn parse_line(line: Str) -> Entry? {
+fn parse_entry(line: Str) -> Entry? {
   text = normalized(without_comment(line))
   if text.is_empty() { return none }
 

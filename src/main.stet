@@ -1,7 +1,7 @@
 // The command itself: reads the word list, and reports its mistakes or writes the result.
 import cli
 import io
-import ./entries { Meaning, Mistake }
+import ./entries { WordList }
 import ./folder
 import ./layout
 import ./missed
@@ -33,46 +33,16 @@ const program = "word-panels"
 // The ways that a run can fail. Each one holds its messages for the user.
 type Failure = bad_list(List<Text>) | read_failed(Text) | write_failed(Text)
 
-// The meanings are by base.
-data WordList { words: List<Word>, meanings: Map<Text, Text> }
-
-// Every mistake is reported at once, so that the list can be mended in one go.
-fn parse_list(input: [u8]) -> WordList {
-  typed = input.utf8() else fail Failure.bad_list(["save the word list as plain text, in UTF-8"])
-  text = entries.without_ligatures(typed)
-  var found = List<Word>(), given = List<(Int, Meaning)>(), mistakes = List<(Int, Mistake)>()
-  for index, line in entries.lines_of(text) {
-    {
-      if entries.parse_meaning(line) is some(meaning) {
-        given.push((index, meaning))
-      } else if entries.parse_line(line) is some(entry) {
-        found.push(Word(entry))
-      }
-    } catch mistake {
-      mistakes.push((index, mistake))
-    }
-  }
-
-  // A meaning may come before its words, so it's only checked against them now.
-  bases = Set.of(found.map(word => word.base))
-  var meanings = Map<Text, Text>()
-  for (index, meaning) in given {
-    meaning.add_to(edit meanings, bases) catch mistake { mistakes.push((index, mistake)) }
-  }
-
-  mistakes.sort_by(((index, _)) => index)
-  messages = mistakes.map(((index, mistake)) => "line {index + 1}: {mistake.message()}")
-  if not messages.is_empty() { fail Failure.bad_list(messages) }
-  if found.is_empty() { fail Failure.bad_list(["the list has no words"]) }
-  WordList { words: found, meanings }
-}
-
 fn run(options: Options) {
   input = io.reader_or_stdin(options.file?.path()).read_all() catch e {
     fail Failure.read_failed("{e}")
   }
 
-  WordList { words: list, meanings } = parse_list(input)
+  WordList { entries: entered, meanings } = entries.parse_list(input) catch e {
+    fail Failure.bad_list(e.messages)
+  }
+
+  list = entered.map(entry => Word(entry))
   mention_exceptions(list)
   mention_missed_changes(list)
   all_panels = panels.make_panels(list, options.max_words, options.paper, meanings)

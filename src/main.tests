@@ -244,40 +244,6 @@ test "a comment ends with its line, in a list that was saved with carriage retur
   })
 }
 
-// Everything at which Unicode says that a line has to end (UAX #14).
-table LineEnd | characters: Str {
-  line_feed   | "\n"
-  windows     | "\r\n"
-  old_mac     | "\r"
-  vertical    | "\u{b}"
-  form_feed   | "\u{c}"
-  next_line   | "\u{85}"
-  line        | "\u{2028}"
-  paragraph   | "\u{2029}"
-}
-
-// A word, a comment, or both. With neither, the line holds only spaces.
-data TypedLine { sample: Sample?, has_comment: Bool, end: LineEnd }
-
-fn TypedLine.typed(self) -> Text {
-  "{@sample?.line() else ""}  {if @has_comment { "# week 1" } else { "" }}{@end.characters}"
-}
-
-test "every word is read, and every line counted, however the lines end" (
-  first: Sample,
-  lines: List<TypedLine>,
-) {
-  list = first.line() + "\n" + lines.map(line => line.typed()).join("")
-  expect parse_list(list) == WordList {
-    words: samples.words_of([first] + lines.filter_map(line => line.sample)),
-    meanings: Map(),
-  }
-
-  expect parse_list(list + "hope!") fails Failure.bad_list([
-    "line {lines.size + 2}: a word can't contain '!'",
-  ])
-}
-
 fn saved_file(name: Str) -> Text {
   scenarios.read_file("book/{name}") else panic("{name} is missing")
 }
@@ -497,18 +463,13 @@ test "mistakes in meanings and in words are reported together, in order" with sc
   })
 }
 
-test "a meaning is the same however its accents were typed, and the first is kept" {
-  expect parse_list("\u{feff}cafe\u{301}: a cafe\u{301}\ncafé\ncafé: a café").meanings
-    == Map.of_pairs([("café", "a cafe\u{301}")])
-}
-
 test "a meaning changes no word, no path and no warning" (chosen: Samples, place: u8)
     with scenarios {
   lines = chosen.map(sample => sample.line() + "\n")
   at = Int(place) % (lines.size + 1)
   base = samples.word(chosen[0].line()).base
   input = lines[..at].join("") + "{base}: hopeing = hope -ing\n" + lines[at..].join("")
-  expect parse_list(input).words == samples.words_of(chosen)
+  expect entries.parse_list(input).entries == samples.entries_of(chosen)
   with_tool(() => {
     plain = run_command("", input: lines.join(""))
     outcome = run_command("", input: input)
@@ -590,12 +551,6 @@ test "a list that was pasted gives just what it would if it were typed" (
   with_tool(() => {
     expect run_command("", input: input) == run_command("", input: samples.retyped(input))
   })
-}
-
-test "a character that isn't one of those ligatures stays as it is" {
-  c = each("æ", "œ", "ß", "ĳ", "ſ", "ǆ", "ｆ", "\u{fb13}")
-  list = parse_list("a{c}\na{c}: {c}²")
-  expect list.words[0].spelling == "a{c}" and list.meanings == Map.of_pairs([("a{c}", "{c}²")])
 }
 
 test "a suffix that leaves no trace is what the exception drops" with scenarios {

@@ -2,10 +2,12 @@
 import ./entries { Entry }
 import ./words { Word }
 
-pub fn word(line: Str) -> Word {
-  entry = entries.parse_line(line) catch mistake { panic("{line}: {mistake.message()}") }
-  Word(entry else panic("the line is blank"))
+pub fn entry(line: Str) -> Entry {
+  list = entries.parse_list(line) catch e { panic("{line}: {e.messages[0]}") }
+  list.entries[0]
 }
+
+pub fn word(line: Str) -> Word { Word(entry(line)) }
 
 // Generated words come from these few parts, so that they often share some.
 pub table Start | letters: Str | parts: Str {
@@ -40,6 +42,8 @@ pub data Sample { start: Start, ending: Ending }
 pub fn Sample.spelling(self) -> Text { "{@start.letters}{@ending.letters}" }
 
 pub fn Sample.line(self) -> Text { "{@spelling()} = {@start.parts} {@ending.parts}" }
+
+pub fn entries_of(samples: [Sample]) -> List<Entry> { samples.map(sample => entry(sample.line())) }
 
 pub fn words_of(samples: [Sample]) -> List<Word> { samples.map(sample => word(sample.line())) }
 
