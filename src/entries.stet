@@ -114,13 +114,25 @@ fn ends_a_line(c: Char) -> Bool {
   c is '\r' | '\u{b}' | '\u{c}' | '\u{85}' | '\u{2028}' | '\u{2029}'
 }
 
+// A comment begins at a # that starts the line or follows a space, so "C#" begins none.
+fn without_comment(line: Str) -> Str {
+  if not line.has('#') { return line }
+  var is_after_space = true
+  for (at, c) in unicode.char_indices(line) {
+    if c == '#' and is_after_space { return line.first_bytes(at) }
+    is_after_space = c.is_space()
+  }
+
+  line
+}
+
 // Word processors turn a hyphen after a space into a dash, and may store accents separately.
 fn normalized(text: Str) -> Text { unicode.nfc(unicode.trim(text)).replace("–", "-") }
 
 // Returns none unless the line has a colon before any equals sign or comment.
 fn parse_meaning(line: Str) -> Meaning? {
   if not line.has(':') { return none }
-  (before, some(after)) = before_comment(line).cut(':') else return none
+  (before, some(after)) = without_comment(line).cut(':') else return none
   if before.has('=') { return none }
 
   name = normalized(before)
@@ -157,20 +169,9 @@ fn Meaning.add_to(self, edit meanings: Map<Text, Text>, bases: Set<Text>) {
   if unicode.nfc(first) != unicode.nfc(@text) { fail Mistake.second_meaning(@base, first) }
 }
 
-// A meaning may hold a # with no space before it, as in "C#", and go on after that.
-fn before_comment(line: Str) -> Str {
-  var is_after_space = true
-  for (at, c) in unicode.char_indices(line) {
-    if c == '#' and is_after_space { return line.first_bytes(at) }
-    is_after_space = c.is_space()
-  }
-
-  line
-}
-
 // Reads a line that gives no meaning. Returns none if it's blank or only a comment.
 fn parse_entry(line: Str) -> Entry? {
-  text = normalized(without_comment(line))
+  text = normalized(through_first_sharp(without_comment(line)))
   if text.is_empty() { return none }
 
   (before, after) = text.cut('=')
@@ -185,11 +186,11 @@ fn parse_entry(line: Str) -> Entry? {
   parse_parts(spelling, after else spelling)
 }
 
-// A # with no space before it, as in "C#", is kept, so that it's reported as a mistake.
-fn without_comment(line: Str) -> Str {
-  (before, _) = line.cut('#')
-  is_in_word = before.char_list().last() is some(last) and not last.is_space()
-  if is_in_word { line.first_bytes(before.size + 1) } else { before }
+// A word can't hold a #, so one that began no comment is a mistake. The line is only read that far,
+// so that `hope# week 3` is told about its #, and not about a missing =.
+fn through_first_sharp(line: Str) -> Str {
+  at = line.find('#') else return line
+  line.first_bytes(at + 1)
 }
 
 fn parse_parts(spelling: Str, text: Str) -> Entry {

@@ -72,6 +72,11 @@ test "a sharp sign in a word is a mistake, and doesn't begin a comment" {
   expect parse_entry(each("C#", "F#m = F# -m", "hope# week 3")) fails :bad_character('#')
 }
 
+test "a sharp sign in a word is the mistake that's named, whatever follows it" {
+  line = each("hope# week 3", "hope# # week 3", "hope#a b = c", "hope = hope# -ful- x y")
+  expect parse_entry(line) fails :bad_character('#')
+}
+
 // The character is typed in a word, and then in a part. A space or an = would end the word.
 fn expect_kept_or_refused(c: Char) {
   if c.is_space() or c == '=' { return }
