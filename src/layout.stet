@@ -14,6 +14,7 @@ import ./svg { Anchor, Drawing, Fill, Rect, Shape, Span }
 import ./words { Chain, Word }
 
 const margin = 48
+const title_y = 62  // the middle of the title, which leaves about a margin above its capitals
 const instruction_y = 112
 const headings_y = 168
 const header_height = 216
@@ -146,15 +147,8 @@ fn heading(text: Str, x: Int, y: Int, anchor: Anchor, hidden: Answers?) -> List<
   [:writing(x, y, anchor, :note, note(text))]
 }
 
-fn Wing.shapes(
-  self,
-  base: Str,
-  chains: [Chain],
-  top: Int,
-  height: Int,
-  hidden: Answers?,
-) -> List<Shape> {
-  band = Band { top, height, rows: chains.size }
+fn Wing.shapes(self, base: Str, chains: [Chain], whole: Band, hidden: Answers?) -> List<Shape> {
+  band = Band { ..whole, rows: chains.size }
   var shapes = List<Shape>()
 
   // A path only ends at a start or a stop, so a word that's the beginning of a longer one has its
@@ -197,10 +191,15 @@ fn Wing.shapes(
 // Where things go across a panel. `width` is what they need, with the margins but not the title.
 data Plan { left: Wing, right: Wing, words_x: Int, width: Int }
 
+fn Plan.base_width(self) -> Int { @right.edge - @left.edge }
+
 fn plan(base: Str, list: [Word], meaning: Text?) -> Plan {
   prefix_columns = measure_columns(:prefix, base, list.map(word => word.prefixes))
   suffix_columns = measure_columns(:suffix, base, list.map(word => word.suffixes))
-  left = Wing { side: :prefix, edge: margin + 10 + reach(prefix_columns), columns: prefix_columns }
+
+  // The starts' triangles just touch the margin.
+  starts_x = margin + svg.start_radius
+  left = Wing { side: :prefix, edge: starts_x + reach(prefix_columns), columns: prefix_columns }
   right = Wing { side: :suffix, edge: left.edge + tile_width(base), columns: suffix_columns }
   words_x = right.x(reach(right.columns)) + word_gap
 
@@ -226,73 +225,105 @@ fn block_height(block: Block) -> Int {
   max(block.row_count() * row_height, block.word_count() * word_height)
 }
 
+// Where things go down a panel. Each block has a band of one row, and `height` is the whole
+// panel's.
+data Stack { bands: List<Band>, height: Int }
+
+fn stack(all_blocks: [Block], meaning: Text?) -> Stack {
+  var bands = List<Band>(), top = header_height + room_for(meaning)
+  for block in all_blocks {
+    height = block_height(block)
+    bands.push(Band { top, height, rows: 1 })
+    top += height + block_gap
+  }
+
+  Stack { bands, height: top }
+}
+
 // Whether a panel of these words, which share a base, would fit inside the paper's margins.
 //
 // Its title isn't known until the family has been split, and doesn't matter. A panel of several
 // words has its base's letters twice, and an affix or a mark, so it only has a title that's wider
 // than that if it's narrower than any paper, or if its family has millions of panels.
 pub fn suits(sheet: Paper, list: [Word], meaning: Text?) -> Bool {
-  height = header_height
-    + room_for(meaning)
-    + blocks.arrange(list).sum(block => block_height(block) + block_gap)
-  height * paper.pixel <= sheet.inner_height()
+  stack(blocks.arrange(list), meaning).height * paper.pixel <= sheet.inner_height()
     and plan(list[0].base, list, meaning).width * paper.pixel <= sheet.inner_width()
 }
 
 // For a practice page, `hidden` has that page's answers. They change nothing's size or place, so
 // `min_width` has to leave room for the longer instruction, and for a meaning with blanks.
 pub fn draw(panel: Panel, min_width: Int = 0, hidden: Answers? = none) -> Drawing {
-  Plan { left, right, words_x, width: body_width } = plan(panel.base, panel.words, panel.meaning)
-  base_width = right.edge - left.edge
+  across = plan(panel.base, panel.words, panel.meaning)
+  Stack { bands, height } = stack(panel.blocks, panel.meaning)
   title = title_of(panel)
-  width = max(min_width, max(body_width, 2 * margin + svg.text_width(title, :title)))
+  width = max(min_width, max(across.width, 2 * margin + svg.text_width(title, :title)))
 
-  var shapes: List<Shape> = [:writing(margin, 62, :start, :title, title)]
-  if panel.meaning is some(meaning) {
-    text = if hidden is some(answers) { answers.clue(meaning) } else { meaning }
-    shapes.push(:writing(margin, instruction_y, :start, :meaning, [Span { text }]))
-  }
+  var shapes = header(title, panel.meaning, hidden)
+  shapes.append(across.headings(headings_y + room_for(panel.meaning), hidden))
 
-  shift = room_for(panel.meaning)
-  advice = if hidden is none { instruction } else { practice_instruction }
-  shapes.push(:writing(margin, instruction_y + shift, :start, :note, note(advice)))
-
-  heading_y = headings_y + shift
-  shapes.append(heading("base", left.edge + base_width / 2, heading_y, :middle, hidden))
-  shapes.append(heading("word", words_x, heading_y, :start, hidden))
-  shapes.append(left.headings(heading_y, hidden) + right.headings(heading_y, hidden))
-
-  word_for = Map.of(panel.words, word => ((word.prefixes, word.suffixes), finished(word)))
-  var top = header_height + shift
-  for block in panel.blocks {
-    height = block_height(block)
-    shapes.push(:divider(margin, width - margin, top - block_gap / 2))
-    shapes.append(left.shapes(panel.base, block.prefixes, top, height, hidden))
-    shapes.append(right.shapes(panel.base, block.suffixes, top, height, hidden))
-    shapes.append(
-      Band { top, height, rows: 1 }.tile(:base, panel.base, left.edge, base_width, 0, 1)
-    )
-
-    // Each finished word is beside the stop at which its path ends.
-    lines = Band { top, height, rows: block.word_count() }
-    paths = block.suffixes.flat_map(ending => block.prefixes.map(start => (start, ending)))
-    for line, path in paths {
-      y = lines.middle(line, line + 1)
+  word_at = Map.of(panel.words, word => ((word.prefixes, word.suffixes), finished(word)))
+  for at, block in panel.blocks {
+    band = bands[at]
+    shapes.push(:divider(margin, width - margin, band.top - block_gap / 2))
+    shapes.append(across.paths(panel.base, block, band, hidden))
+    for (path, y) in word_lines(block, band) {
       shapes.push(
         if hidden is none {
-          :writing(words_x, y, :start, :word, word_for[path])
+          :writing(across.words_x, y, :start, :word, word_at[path])
         } else {
-          :blank(words_x, width - margin, y)
+          :blank(across.words_x, width - margin, y)
         }
       )
     }
-
-    top += height + block_gap
   }
 
   // Even "built" could be an answer, so a practice panel's description is only its base.
   description = if hidden is none { describe(panel) } else { panel.base }
-  Drawing { description, width, height: top, shapes }
+  Drawing { description, width, height, shapes }
+}
+
+// The title, any meaning and the instruction.
+fn header(title: List<Span>, meaning: Text?, hidden: Answers?) -> List<Shape> {
+  var shapes: List<Shape> = [:writing(margin, title_y, :start, :title, title)]
+  if meaning is some(typed) {
+    text = if hidden is some(answers) { answers.clue(typed) } else { typed }
+    shapes.push(:writing(margin, instruction_y, :start, :meaning, [Span { text }]))
+  }
+
+  advice = if hidden is none { instruction } else { practice_instruction }
+  shapes.push(:writing(margin, instruction_y + room_for(meaning), :start, :note, note(advice)))
+  shapes
+}
+
+fn Plan.headings(self, y: Int, hidden: Answers?) -> List<Shape> {
+  var shapes = heading("base", @left.edge + @base_width() / 2, y, :middle, hidden)
+  shapes.append(heading("word", @words_x, y, :start, hidden))
+  shapes.append(@left.headings(y, hidden))
+  shapes.append(@right.headings(y, hidden))
+  shapes
+}
+
+// All that lies between a block's starts and its stops.
+fn Plan.paths(self, base: Str, block: Block, band: Band, hidden: Answers?) -> List<Shape> {
+  var shapes = @left.shapes(base, block.prefixes, band, hidden)
+  shapes.append(@right.shapes(base, block.suffixes, band, hidden))
+  shapes.append(band.tile(:base, base, @left.edge, @base_width(), 0, 1))
+  shapes
+}
+
+// The prefixes and the suffixes of each of a block's words, and the y at which it's written. That's
+// beside the stop at which its path ends.
+fn word_lines(block: Block, band: Band) -> List<((Chain, Chain), Int)> {
+  lines = Band { ..band, rows: block.word_count() }
+  var found = List<((Chain, Chain), Int)>()
+  for ending in block.suffixes {
+    for start in block.prefixes {
+      y = lines.middle(found.size, found.size + 1)
+      found.push(((start, ending), y))
+    }
+  }
+
+  found
 }
 
 fn describe(panel: Panel) -> Text {

@@ -54,6 +54,9 @@ pub data Drawing { description: Text, width: Int, height: Int, shapes: List<Shap
 const font_family = "Verdana, 'DejaVu Sans', sans-serif"
 const sheet_gap = 32
 
+// How far a start's triangle reaches to each side of its x.
+pub const start_radius = 10
+
 // `element` writes this number out, since markup allows no value in that attribute.
 const letter_spacing = 3
 
@@ -154,7 +157,7 @@ fn element(shape: Shape) -> Html {
 
       """
     :start(x, y) => """
-      <polygon class="start" points="{x - 10},{y - 11} {x + 10},{y} {x - 10},{y + 11}" fill="{Ink.plain.color}"/>
+      <polygon class="start" points="{x - start_radius},{y - 11} {x + start_radius},{y} {x - start_radius},{y + 11}" fill="{Ink.plain.color}"/>
 
       """
     :stop(x, y) => """
