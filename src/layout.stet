@@ -6,10 +6,10 @@
 import unicode
 import ./blocks { Block }
 import ./changes { Side }
+import ./editions { AnswerKey, Edition }
 import ./marks { Mark }
 import ./panels { Panel }
 import ./paper { Paper }
-import ./practice { Answers }
 import ./svg { Anchor, Drawing, Fill, Rect, Shape, Span }
 import ./words { Chain, Word }
 
@@ -28,9 +28,6 @@ const tile_padding = 22
 const min_tile_width = 92
 const link_length = 48     // at a plain join, and from the outermost tile to a start or a stop
 const mark_clearance = 20  // the link that shows on each side of a mark
-
-const instruction = "Start at a triangle. Follow the line to a dot."
-const practice_instruction = "Follow the line. Fill in each change. Write the word."
 
 // An affix that's shared by the rows from `first_row` up to `end_row`. `depth` counts outward from
 // the base, and the mark is on the join that faces the base.
@@ -135,19 +132,20 @@ fn Band.tile(
   ]
 }
 
-fn Wing.headings(self, y: Int, hidden: Answers?) -> List<Shape> {
+fn Wing.headings(self, y: Int, edition: any Edition) -> List<Shape> {
   @columns
     .filter(column => column.far > column.near)
-    .flat_map(column => heading(@side.name, @x((column.near + column.far) / 2), y, :middle, hidden))
+    .flat_map(
+      column => heading(@side.name, @x((column.near + column.far) / 2), y, :middle, edition)
+    )
 }
 
-// "prefix" may be one of the words that she has to write.
-fn heading(text: Str, x: Int, y: Int, anchor: Anchor, hidden: Answers?) -> List<Shape> {
-  if hidden is some(answers) and answers.are_given_away_by(text) { return [] }
+fn heading(text: Str, x: Int, y: Int, anchor: Anchor, edition: any Edition) -> List<Shape> {
+  if not edition.shows_heading(text) { return [] }
   [:writing(x, y, anchor, :note, note(text))]
 }
 
-fn Wing.shapes(self, base: Str, chains: [Chain], whole: Band, hidden: Answers?) -> List<Shape> {
+fn Wing.shapes(self, base: Str, chains: [Chain], whole: Band, edition: any Edition) -> List<Shape> {
   band = Band { ..whole, rows: chains.size }
   var shapes = List<Shape>()
 
@@ -180,8 +178,7 @@ fn Wing.shapes(self, base: Str, chains: [Chain], whole: Band, hidden: Answers?) 
     }
 
     if tile.mark is some(mark) {
-      has_label = hidden is not some(answers) or answers.allow_label(mark)
-      shapes.append(mark.shapes(@x((inner + near) / 2), y, has_label))
+      shapes.append(mark.shapes(@x((inner + near) / 2), y, edition.shows_label(mark)))
     }
   }
 
@@ -203,10 +200,10 @@ fn plan(base: Str, list: [Word], meaning: Text?) -> Plan {
   right = Wing { side: :suffix, edge: left.edge + tile_width(base), columns: suffix_columns }
   words_x = right.x(reach(right.columns)) + word_gap
 
-  var width = 2 * margin + svg.text_width(note(instruction), :note)
+  var width = 2 * margin + svg.text_width(note(AnswerKey {}.instruction()), :note)
   width = max(width, words_x + svg.text_width(note("word"), :note) + margin)
   for word in list {
-    width = max(width, words_x + svg.text_width(finished(word), :word) + margin)
+    width = max(width, words_x + svg.text_width(editions.finished(word), :word) + margin)
   }
 
   // An accent that was typed separately takes no room of its own.
@@ -250,63 +247,58 @@ pub fn suits(sheet: Paper, list: [Word], meaning: Text?) -> Bool {
     and plan(list[0].base, list, meaning).width * paper.pixel <= sheet.inner_width()
 }
 
-// For a practice page, `hidden` has that page's answers. They change nothing's size or place, so
-// `min_width` has to leave room for the longer instruction, and for a meaning with blanks.
-pub fn draw(panel: Panel, min_width: Int = 0, hidden: Answers? = none) -> Drawing {
+pub fn draw(panel: Panel, min_width: Int = 0) -> Drawing { draw_as(AnswerKey {}, panel, min_width) }
+
+// Sizes and places are the answer key's in any edition. So for a practice page, `min_width` has to
+// leave room for the longer instruction, and for a meaning with blanks.
+pub fn draw_as(edition: any Edition, panel: Panel, min_width: Int) -> Drawing {
   across = plan(panel.base, panel.words, panel.meaning)
   Stack { bands, height } = stack(panel.blocks, panel.meaning)
   title = title_of(panel)
   width = max(min_width, max(across.width, 2 * margin + svg.text_width(title, :title)))
 
-  var shapes = header(title, panel.meaning, hidden)
-  shapes.append(across.headings(headings_y + room_for(panel.meaning), hidden))
+  var shapes = header(title, panel.meaning, edition)
+  shapes.append(across.headings(headings_y + room_for(panel.meaning), edition))
 
-  word_at = Map.of(panel.words, word => ((word.prefixes, word.suffixes), finished(word)))
+  var word_at = Map<(Chain, Chain), Int>()
+  for at, word in panel.words { word_at[(word.prefixes, word.suffixes)] = at }
   for at, block in panel.blocks {
     band = bands[at]
     shapes.push(:divider(margin, width - margin, band.top - block_gap / 2))
-    shapes.append(across.paths(panel.base, block, band, hidden))
+    shapes.append(across.paths(panel.base, block, band, edition))
     for (path, y) in word_lines(block, band) {
-      shapes.push(
-        if hidden is none {
-          :writing(across.words_x, y, :start, :word, word_at[path])
-        } else {
-          :blank(across.words_x, width - margin, y)
-        }
-      )
+      shapes.push(edition.answer(panel.words[word_at[path]], across.words_x, width - margin, y))
     }
   }
 
-  // Even "built" could be an answer, so a practice panel's description is only its base.
-  description = if hidden is none { describe(panel) } else { panel.base }
-  Drawing { description, width, height, shapes }
+  Drawing { description: edition.description(panel), width, height, shapes }
 }
 
 // The title, any meaning and the instruction.
-fn header(title: List<Span>, meaning: Text?, hidden: Answers?) -> List<Shape> {
+fn header(title: List<Span>, meaning: Text?, edition: any Edition) -> List<Shape> {
   var shapes: List<Shape> = [:writing(margin, title_y, :start, :title, title)]
   if meaning is some(typed) {
-    text = if hidden is some(answers) { answers.clue(typed) } else { typed }
+    text = edition.meaning(typed)
     shapes.push(:writing(margin, instruction_y, :start, :meaning, [Span { text }]))
   }
 
-  advice = if hidden is none { instruction } else { practice_instruction }
-  shapes.push(:writing(margin, instruction_y + room_for(meaning), :start, :note, note(advice)))
+  instruction = note(edition.instruction())
+  shapes.push(:writing(margin, instruction_y + room_for(meaning), :start, :note, instruction))
   shapes
 }
 
-fn Plan.headings(self, y: Int, hidden: Answers?) -> List<Shape> {
-  var shapes = heading("base", @left.edge + @base_width() / 2, y, :middle, hidden)
-  shapes.append(heading("word", @words_x, y, :start, hidden))
-  shapes.append(@left.headings(y, hidden))
-  shapes.append(@right.headings(y, hidden))
+fn Plan.headings(self, y: Int, edition: any Edition) -> List<Shape> {
+  var shapes = heading("base", @left.edge + @base_width() / 2, y, :middle, edition)
+  shapes.append(heading("word", @words_x, y, :start, edition))
+  shapes.append(@left.headings(y, edition))
+  shapes.append(@right.headings(y, edition))
   shapes
 }
 
 // All that lies between a block's starts and its stops.
-fn Plan.paths(self, base: Str, block: Block, band: Band, hidden: Answers?) -> List<Shape> {
-  var shapes = @left.shapes(base, block.prefixes, band, hidden)
-  shapes.append(@right.shapes(base, block.suffixes, band, hidden))
+fn Plan.paths(self, base: Str, block: Block, band: Band, edition: any Edition) -> List<Shape> {
+  var shapes = @left.shapes(base, block.prefixes, band, edition)
+  shapes.append(@right.shapes(base, block.suffixes, band, edition))
   shapes.append(band.tile(:base, base, @left.edge, @base_width(), 0, 1))
   shapes
 }
@@ -324,20 +316,6 @@ fn word_lines(block: Block, band: Band) -> List<((Chain, Chain), Int)> {
   }
 
   found
-}
-
-fn describe(panel: Panel) -> Text {
-  "Words built on {panel.base}: {panel.words.map(word => word.spelling).join(", ")}"
-}
-
-// A word's letters have the colors of the parts that they came from, and new ones are bold.
-fn finished(word: Word) -> List<Span> {
-  word.runs().map(run => match run.role {
-    :prefix => Span { text: run.letters, ink: :prefix }
-    :base => Span { text: run.letters }
-    :suffix => Span { text: run.letters, ink: :suffix }
-    :added => Span { text: run.letters, ink: :change, is_bold: true }
-  })
 }
 
 fn title_of(panel: Panel) -> List<Span> {

@@ -1,4 +1,5 @@
 // Puts panels on the pages of a workbook. Lengths on a page are in micrometres.
+import ./editions { Practice }
 import ./layout
 import ./panels { Panel }
 import ./paper { Paper }
@@ -94,10 +95,10 @@ pub fn Page.for_practice(self) -> Page {
     identical(place, Place { ..@places[at], drawing: place.drawing })
   }
 
-  answers = Answers(@places.flat_map(place => place.panel.words))
+  edition = Practice { answers: Answers(@places.flat_map(place => place.panel.words)) }
   places = @places.map(place => Place {
     ..place,
-    drawing: layout.draw(place.panel, min_width: place.drawing.width, hidden: answers),
+    drawing: layout.draw_as(edition, place.panel, min_width: place.drawing.width),
   })
 
   Page { places }
