@@ -18,7 +18,7 @@ fn file_names(bases: [Text]) -> List<Text> {
     used.increment(stem)
 
     // A workbook has page-1.svg, and no base can hold an underscore.
-    separator = if stem is "page" | "practice" { "_" } else { "-" }
+    separator = if workbook.is_page_stem(stem) { "_" } else { "-" }
     names.push("{stem}{separator}{used[stem]}.svg")
   }
 

@@ -8,11 +8,20 @@ pub data File { name: Text, contents: Text }
 
 pub const print_name = "print.html"
 
+// Each kind's files are named for it, as page-1.svg is.
+table PageKind | footer: Str {
+  page         | "Page"
+  practice     | "Practice"
+}
+
+// Whether a workbook may have a file with this before its number.
+pub fn is_page_stem(stem: Str) -> Bool { PageKind.from_name(stem) is not none }
+
 // The files are in the order in which they're saved and printed.
 pub fn files(all_pages: [Page], sheet: Paper, has_practice: Bool) -> List<File> {
-  var pictures = numbered("Page", all_pages, sheet)
+  var pictures = numbered(:page, all_pages, sheet)
   if has_practice {
-    pictures.append(numbered("Practice", all_pages.map(page => page.for_practice()), sheet))
+    pictures.append(numbered(:practice, all_pages.map(page => page.for_practice()), sheet))
   }
 
   whole = printable(pictures.map(picture => picture.image), sheet)
@@ -22,7 +31,7 @@ pub fn files(all_pages: [Page], sheet: Paper, has_practice: Bool) -> List<File> 
 
 data Picture { name: Text, image: Html }
 
-fn numbered(kind: Str, all_pages: [Page], sheet: Paper) -> List<Picture> {
+fn numbered(kind: PageKind, all_pages: [Page], sheet: Paper) -> List<Picture> {
   List.filled_by(all_pages.size, at => {
     cards = all_pages[at].places.map(place => Card {
       drawing: place.drawing,
@@ -31,8 +40,8 @@ fn numbered(kind: Str, all_pages: [Page], sheet: Paper) -> List<Picture> {
     })
 
     Picture {
-      name: "{kind.lower_ascii()}-{at + 1}.svg",
-      image: svg.page(sheet, cards, "{kind} {at + 1} of {all_pages.size}"),
+      name: "{kind.name}-{at + 1}.svg",
+      image: svg.page(sheet, cards, "{kind.footer} {at + 1} of {all_pages.size}"),
     }
   })
 }
