@@ -7,10 +7,6 @@ import ./words { Chain, Word }
 
 pub data Block { prefixes: List<Chain>, suffixes: List<Chain> }
 
-pub fn Block.reads(self, word: Word) -> Bool {
-  @prefixes.has(word.prefixes) and @suffixes.has(word.suffixes)
-}
-
 // The two sides stand next to each other, and each chain has a row.
 pub fn Block.row_count(self) -> Int { max(@prefixes.size, @suffixes.size) }
 

@@ -34,6 +34,10 @@ test "one suffix with two spellings is two chains" {
   expect arranged(["traveled = travel -ed", "travelled = travel -ed"]) == ["() / (ed)(ed)"]
 }
 
+fn Block.reads(self, word: Word) -> Bool {
+  @prefixes.has(word.prefixes) and @suffixes.has(word.suffixes)
+}
+
 test "each word has one path, and there are no other paths" (chosen: List<Sample>) {
   list = Set.of(samples.words_of(chosen)).keys().filter(found => found.base == "pose")
   blocks = arrange(list)

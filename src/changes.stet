@@ -4,13 +4,6 @@
 // it, and `added` goes in their place.
 pub data Edit { cut_before: Text = "", added: Text = "", cut_after: Text = "" }
 
-// Returns none if a part doesn't have the letters that are to be cut from it.
-pub fn Edit.apply(self, before: Str, after: Str) -> Text? {
-  head = try before.strip_suffix(@cut_before)
-  tail = try after.strip_prefix(@cut_after)
-  head + @added + tail
-}
-
 // The part before the join, with this edit made at its end.
 pub fn Edit.rewrite(self, before: Str) -> Text { before.trim_suffix(@cut_before) + @added }
 

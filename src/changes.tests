@@ -1,8 +1,15 @@
+// Returns none if a part doesn't have the letters that are to be cut from it.
+pub fn apply(letters: Edit, before: Str, after: Str) -> Text? {
+  head = try before.strip_suffix(letters.cut_before)
+  tail = try after.strip_prefix(letters.cut_after)
+  head + letters.added + tail
+}
+
 // Every spelling that the known patterns allow at a join, apart from the plain one.
 fn spellings(side: Side, before: Str, after: Str) -> Text {
   Join { side, before, after }.regular_changes()
     .filter(known => known.kind != :plain)
-    .map(known => "{known.kind.name} {known.letters.apply(before, after) else "?"}")
+    .map(known => "{known.kind.name} {apply(known.letters, before, after) else "?"}")
     .join(", ")
 }
 
@@ -155,9 +162,9 @@ test "an edit that no pattern allows is an exception" {
 
 test "an edit needs the letters that it cuts" {
   letters = Edit { cut_before: "o", added: "x", cut_after: "e" }
-  expect letters.apply("go", "ed") == "gxd"
-  expect letters.apply("be", "ed") is none
-  expect letters.apply("go", "ing") is none
+  expect apply(letters, "go", "ed") == "gxd"
+  expect apply(letters, "be", "ed") is none
+  expect apply(letters, "go", "ing") is none
 }
 
 test "any two parts have regular changes that only cut the first" (
@@ -174,6 +181,6 @@ test "a regular change only cuts letters that its part has" (
   after: Text,
 ) {
   for known in Join { side, before, after }.regular_changes() {
-    expect known.letters.apply(before, after) is not none
+    expect apply(known.letters, before, after) is not none
   }
 }

@@ -176,11 +176,11 @@ test "any spelling is reproduced from any parts, which stay as they were entered
   found = Word(entry)
   var built = found.base
   for affix in found.prefixes {
-    built = affix.change.letters.apply(affix.letters, built) else "?"
+    built = changes.apply(affix.change.letters, affix.letters, built) else "?"
   }
 
   for affix in found.suffixes {
-    built = affix.change.letters.apply(built, affix.letters) else "?"
+    built = changes.apply(affix.change.letters, built, affix.letters) else "?"
   }
 
   expect built == entry.spelling
@@ -192,7 +192,7 @@ test "a word that a known pattern spells is never an exception" (stem: Letters, 
   base = text_of(stem)
   ending = text_of(suffix)
   for change in Join { side: :suffix, before: base, after: ending }.regular_changes() {
-    spelling = change.letters.apply(base, ending) else panic("a pattern fits its parts")
+    spelling = changes.apply(change.letters, base, ending) else panic("a pattern fits its parts")
     expect not Word(Entry { spelling, prefixes: [], base, suffixes: [ending] }).has_exception()
   }
 }
@@ -235,7 +235,8 @@ fn Regular.entry(self) -> Entry {
     side: changes.Side = if at < @prefixes.size { :prefix } else { :suffix }
     allowed = Join { side, before: parts[at], after: parts[at + 1] }.regular_changes().reversed()
     letters = allowed[Int(choice) % allowed.size].letters
-    entry.spelling = letters.apply(entry.spelling, parts[at + 1]) else panic("a pattern fits")
+    entry.spelling =
+      changes.apply(letters, entry.spelling, parts[at + 1]) else panic("a pattern fits")
   }
 
   entry
