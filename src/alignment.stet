@@ -125,7 +125,7 @@ fn pin_changed_prefixes(edit pins: Pins, joins: [Join], kept: [Kept], spelling: 
     if join.side != :prefix { break }
 
     // If the prefix isn't here, an exception may add letters before it.
-    plain_end = end_of(join.before, spelling, earliest)
+    plain_end = end_if_unchanged(join.before, spelling, earliest)
     can_be_later = at > 0 and not pins.has(at) and plain_end is none
     shown = changes.find_changed_prefix(join.before, spelling).first_where(extent => {
       is_in_gap = earliest < extent.start and extent.end <= kept[at + 1].spelled_start
@@ -144,8 +144,8 @@ fn pin_changed_prefixes(edit pins: Pins, joins: [Join], kept: [Kept], spelling: 
   has_new_pin
 }
 
-// Returns none unless the spelling has these letters here.
-fn end_of(letters: Str, spelling: Str, start: Int) -> Int? {
+// Where these letters end in the spelling. It's none unless the spelling has them at `start`.
+fn end_if_unchanged(letters: Str, spelling: Str, start: Int) -> Int? {
   rest = try spelling.bytes.slice(start, spelling.size)
   if rest.starts_with(letters) { start + letters.size } else { none }
 }

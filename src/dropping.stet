@@ -34,14 +34,14 @@ pub fn find(
     // Of the drops that lead to one place, the last is kept.
     var onward = Map<Int, Drop>()
     for start, drop in after_drop {
-      for end in ends_of(part, start, edits, spelling) {
+      for end in ends_after_edits(part, start, edits, spelling) {
         if onward.get(end) is not some(other) or other < drop { onward[end] = drop }
       }
     }
 
     is_suffix = at > 0 and joins[at - 1].side == :suffix and not part.is_empty()
     if is_suffix {
-      for end in after_plain.flat_map(start => ends_of("", start, edits, spelling)) {
+      for end in after_plain.flat_map(start => ends_after_edits("", start, edits, spelling)) {
         onward[end] = Drop { part: at, is_marked_after: false }
       }
 
@@ -52,8 +52,8 @@ pub fn find(
 
     after_drop = onward
     starts = regular.keys()
-    after_plain = starts.flat_map(start => ends_of(part, start, plain, spelling))
-    regular = Set.of(starts.flat_map(start => ends_of(part, start, edits, spelling)))
+    after_plain = starts.flat_map(start => ends_after_edits(part, start, plain, spelling))
+    regular = Set.of(starts.flat_map(start => ends_after_edits(part, start, edits, spelling)))
   }
 
   if regular.has(spelling.size) { return none }
@@ -66,7 +66,7 @@ pub fn find(
 }
 
 // Where these letters end in the spelling, with each edit after them that the spelling shows.
-fn ends_of(letters: Str, start: Int, edits: [Edit], spelling: Str) -> List<Int> {
+fn ends_after_edits(letters: Str, start: Int, edits: [Edit], spelling: Str) -> List<Int> {
   edits.filter_map(change => {
     kept = try letters.strip_suffix(change.cut_before)
     unspelled = try spelling.bytes.slice(start, spelling.size)

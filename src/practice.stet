@@ -22,7 +22,7 @@ fn Answers.find_in(self, text: Str) -> List<(Int, Int)> {
   for start in 0..letters.size {
     if not is_edge(letters, start) { continue }
     for secret in @secrets {
-      if end_of(secret, letters, start) is some(end) and is_edge(letters, end) {
+      if secret_end(secret, letters, start) is some(end) and is_edge(letters, end) {
         found.push((start, end))
       }
     }
@@ -32,7 +32,7 @@ fn Answers.find_in(self, text: Str) -> List<(Int, Int)> {
 }
 
 // Returns none unless the secret begins here. One character may read as several, as ß does.
-fn end_of(secret: Str, letters: [Text], start: Int) -> Int? {
+fn secret_end(secret: Str, letters: [Text], start: Int) -> Int? {
   var rest = secret, end = start
   while not rest.is_empty() {
     rest = try rest.strip_prefix(try letters.get(end))
