@@ -243,8 +243,8 @@ fn stack(all_blocks: [Block], meaning: Text?) -> Stack {
 // words has its base's letters twice, and an affix or a mark, so it only has a title that's wider
 // than that if it's narrower than any paper, or if its family has millions of panels.
 pub fn suits(sheet: Paper, list: [Word], meaning: Text?) -> Bool {
-  stack(blocks.arrange(list), meaning).height * paper.pixel <= sheet.inner_height()
-    and plan(list[0].base, list, meaning).width * paper.pixel <= sheet.inner_width()
+  stack(blocks.arrange(list), meaning).height <= sheet.inner_height() / paper.pixel
+    and plan(list[0].base, list, meaning).width <= sheet.inner_width() / paper.pixel
 }
 
 pub fn draw(panel: Panel, min_width: Int = 0) -> Drawing { draw_as(AnswerKey {}, panel, min_width) }

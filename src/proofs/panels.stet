@@ -103,7 +103,7 @@ proof fn one_ending_is_too_large(
   depth: Int,
   room: Room,
 ) {
-  require not fits(room, group), depth >= 0
+  require group.size > 0, not fits(room, group), depth >= 0
   require every word in group {
     end_alike(word, first, depth) and word.ending().size <= depth
   }
