@@ -58,10 +58,6 @@ pub fn make_panels(
   paper: Paper? = none,
   meanings: Map<Text, Text> = Map(),
 ) -> List<Panel> {
-  claim every word in list {
-    any panel in result { panel.words.has(word) }
-  }
-
   // Over all the panels, each word is there exactly once.
   claim every word in list { times_shown(result, word) == 1 }
   claim every panel in result { list_has_all(list, panel.words) }
@@ -86,12 +82,6 @@ pub fn make_panels(
 
   var panels = List<Panel>()
   for at, family in families {
-    invariant every done in families[..at] {
-      every word in done.value {
-        any panel in panels { panel.words.has(word) }
-      }
-    }
-
     invariant every word in list {
       times_shown(panels, word) == families[..at].sum(done => times(done.value, word))
     }
