@@ -1,7 +1,7 @@
 import ./dejavu
 import ./entries { Entry }
 import ./reader { Reading }
-import ./samples { Glossary, Nonsense, Sample, word }
+import ./samples { Glossary, Nonsense, Sample, SmallLimit, word }
 
 fn drawn(lines: [Str]) -> Drawing { draw(panels.make_panels(lines.map(word), 8)[0]) }
 
@@ -68,8 +68,6 @@ fn expect_to_read_back(list: [Word], max_words: panels.WordLimit) {
     == Set.of(list).map(as_read).sorted()
 }
 
-type SmallLimit = Int where 1 <= it <= 12
-
 test "the paths in a picture spell exactly the listed words" (
   chosen: List<Sample>,
   max_words: SmallLimit,
@@ -78,19 +76,13 @@ test "the paths in a picture spell exactly the listed words" (
 }
 
 test "every sample at once can be read back" {
-  all = samples.Start.all.flat_map(start => samples.Ending.all.map(ending => Sample {
-    start,
-    ending,
-  }))
-
-  expect_to_read_back(samples.words_of(all), each(1, 8, 100))
+  expect_to_read_back(samples.words_of(samples.all()), each(1, 8, 100))
 }
 
 test "each word is beside its own dot where every prefix goes with every suffix" {
   starts = samples.Start.all.first_items(each(1..=6))
   endings = samples.Ending.all.first_items(each(1..=9))
-  grid = starts.flat_map(start => endings.map(ending => Sample { start, ending }))
-  expect_to_read_back(samples.words_of(grid), 100)
+  expect_to_read_back(samples.words_of(samples.grid(starts, endings)), 100)
 }
 
 test "the marks on any exception give the exact spelling" (nonsense: Nonsense) {
@@ -119,13 +111,13 @@ test "a word of any one letter stays inside its tiles, its marks and its panel" 
 }
 
 // The letters are narrow, middling and wide.
-type Glyph = i | e | m | capital_w
+type SizedLetter = i | e | m | capital_w
 type Length = Int where 1 <= it <= 16
 
-data Stretch { glyph: Glyph, length: Length }
+data Stretch { letter: SizedLetter, length: Length }
 
 fn Stretch.text(self) -> Text {
-  (if @glyph == :capital_w { "W" } else { @glyph.name }).repeat(@length)
+  (if @letter == :capital_w { "W" } else { @letter.name }).repeat(@length)
 }
 
 type Stretches = List<Stretch> where it.size <= 2

@@ -1,7 +1,7 @@
 // These tests run the real main on a simulated machine.
 import server/scenarios { CommandResult, run_command }
 import ./reader
-import ./samples { Ligature, Sample }
+import ./samples { Ligature, Samples, SmallLimit }
 
 const word_list = "# Week 1\nhope\nunhopeful = un- hope -ful\n"
 
@@ -153,9 +153,6 @@ fn paths_in(files: [Text]) -> List<(Text, Bool)> {
     .map(path => ("{path.spelling} = {path.parts}", path.exceptions > 0))
     .sorted()
 }
-
-type Samples = List<Sample> where 1 <= it.size <= 24
-type SmallLimit = Int where 1 <= it <= 9
 
 test "the printed sheet and the saved files both read back as the list that was typed" (
   chosen: Samples,
@@ -518,12 +515,12 @@ test "a ligature's letters each count toward a meaning's length" with scenarios 
 }
 
 // An accent may follow a ligature, and belongs to its last letter.
-type Glyph = ligature(Ligature) | letter(samples.Letter) | accent
-type Glyphs = List<Glyph> where 1 <= it.size <= 4
+type Pasted = ligature(Ligature) | letter(samples.Letter) | accent
+type PastedPart = List<Pasted> where 1 <= it.size <= 4
 
-fn pasted(glyphs: [Glyph]) -> Text {
-  glyphs
-    .map(glyph => match glyph {
+fn pasted(characters: [Pasted]) -> Text {
+  characters
+    .map(character => match character {
       :ligature(found) => copy found.character
       :letter(letter) => samples.text_of([letter])
       :accent => "\u{301}"
@@ -535,9 +532,9 @@ fn pasted(glyphs: [Glyph]) -> Text {
 type Repeats = Int where 1 <= it <= 8
 
 test "a list that was pasted gives just what it would if it were typed" (
-  prefix: Glyphs,
-  base: Glyphs,
-  suffix: Glyphs,
+  prefix: PastedPart,
+  base: PastedPart,
+  suffix: PastedPart,
   repeats: Repeats,
   has_two_bases: Bool,
 ) with scenarios {

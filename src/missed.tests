@@ -129,11 +129,12 @@ test endings_warned {
   "box"    => "s"
 }
 
-type Letter = a | e | u | y | q | c | l | n | p | s | h | capital_y | capital_p | accented
-type Letters = List<Letter> where 1 <= it.size <= 4
+// These are the letters that the rules ask about.
+type StemLetter = a | e | u | y | q | c | l | n | p | s | h | capital_y | capital_p | accented
+type Stem = List<StemLetter> where 1 <= it.size <= 4
 type Endings = List<u8> where it.size <= 3
 
-fn Letter.text(self) -> Str {
+fn StemLetter.text(self) -> Str {
   match self {
     :capital_y => "Y"
     :capital_p => "P"
@@ -144,7 +145,7 @@ fn Letter.text(self) -> Str {
 
 test "a student who takes the advice gets no exception, and no second warning" (
   has_prefix: Bool,
-  stem: Letters,
+  stem: Stem,
   choices: Endings,
 ) {
   var entry = Entry {

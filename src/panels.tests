@@ -1,4 +1,4 @@
-import ./samples { Glossary, Sample, word }
+import ./samples { Glossary, Sample, Samples, SmallLimit, word }
 
 // Each panel as "base number/count: words".
 fn divided(lines: [Str], max_words: WordLimit, paper: Paper? = none) -> List<Text> {
@@ -52,8 +52,6 @@ test "a mark at a word's end doesn't part it from the words with no suffix" {
   lines: List<Str> = ["fact", "facts = fact -s", "effect = ex- fact", "artifact = arti- fact"]
   expect divided(lines, 3) == ["fact 1/2: fact artifact effect", "fact 2/2: facts"]
 }
-
-type SmallLimit = Int where 1 <= it <= 9
 
 // A word with a prefix has just the suffixes that were entered.
 fn entered_ending(found: Word) -> List<Text> {
@@ -183,12 +181,13 @@ fn is_drawn_within(sheet: Paper, list: [Word], meanings: Map<Text, Text>) -> Boo
   }
 }
 
-type PaperLimit = Int where 1 <= it <= 14
-type Samples = List<Sample> where it.size <= 30
+test "no words make no panels, on any paper" (max_words: SmallLimit, glossary: Glossary) {
+  expect make_panels([], max_words, each(Paper.all), glossary.meanings()).is_empty()
+}
 
 test "on paper, each word is in one panel that fits, with all that share an ending that fits" (
   chosen: Samples,
-  max_words: PaperLimit,
+  max_words: SmallLimit,
   sheet: Paper,
   glossary: Glossary,
 ) {

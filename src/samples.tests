@@ -43,6 +43,20 @@ pub fn Sample.spelling(self) -> Text { "{@start.letters}{@ending.letters}" }
 
 pub fn Sample.line(self) -> Text { "{@spelling()} = {@start.parts} {@ending.parts}" }
 
+// The command refuses a list with no words. The upper bound only keeps the slower tests quick.
+pub type Samples = List<Sample> where 1 <= it.size <= 30
+
+// A value for --max-words. It's often small enough to split a family of samples, and often more
+// than the eight rows that a page holds, so that the paper splits it.
+pub type SmallLimit = Int where 1 <= it <= 14
+
+// Each of these starts with each of these endings.
+pub fn grid(starts: [Start], endings: [Ending]) -> List<Sample> {
+  starts.flat_map(start => endings.map(ending => Sample { start, ending }))
+}
+
+pub fn all() -> List<Sample> { grid(Start.all, Ending.all) }
+
 pub fn entries_of(samples: [Sample]) -> List<Entry> { samples.map(sample => entry(sample.line())) }
 
 pub fn words_of(samples: [Sample]) -> List<Word> { samples.map(sample => word(sample.line())) }

@@ -4,7 +4,7 @@ import ./entries { Entry }
 import ./layout
 import ./panels
 import ./reader { is_close }
-import ./samples { Glossary, Sample, word }
+import ./samples { Glossary, Samples, SmallLimit, word }
 import ./words { Word }
 
 fn book(
@@ -69,9 +69,6 @@ fn expect_to_read_back(
     == one_sheet.flat_map(picture => picture.readings()).sorted()
 }
 
-type Samples = List<Sample> where 1 <= it.size <= 24
-type SmallLimit = Int where 1 <= it <= 14
-
 test "the pages hold every word once, in panels that keep inside the margins" (
   chosen: Samples,
   max_words: SmallLimit,
@@ -82,12 +79,7 @@ test "the pages hold every word once, in panels that keep inside the margins" (
 }
 
 test "every sample at once can be read back from the pages" {
-  all = samples.Start.all.flat_map(start => samples.Ending.all.map(ending => Sample {
-    start,
-    ending,
-  }))
-
-  expect_to_read_back(samples.words_of(all), each(1, 8, 100), each(Paper.all))
+  expect_to_read_back(samples.words_of(samples.all()), each(1, 8, 100), each(Paper.all))
 }
 
 test "words of any width keep inside the margins" {
