@@ -139,12 +139,11 @@ test "words of very different widths fit in one panel" (stem: Stretch, family: U
   expect_to_read_back(list, 8)
 }
 
-// The space inside the margins, in whole pixels.
 fn expect_to_suit_if_its_drawing_fits(panel: Panel) {
   drawing = draw(panel)
-  expect suits(:a4, panel.words, panel.meaning) == (drawing.width <= 1385 and drawing.height <= 950)
-  expect suits(:letter, panel.words, panel.meaning)
-    == (drawing.width <= 1297 and drawing.height <= 979)
+  for sheet in Paper.all {
+    expect suits(sheet, panel.words, panel.meaning) == paper.has_room_for(sheet, drawing)
+  }
 }
 
 test "words suit a paper if their panel's drawing fits on it" (
@@ -165,8 +164,10 @@ test "a long title doesn't stop a panel from fitting, if its words suit the pape
       list: List<Word> = [word(base), word(line)]
       title = [Span { text: base, is_bold: true }, Span { text: " (99999 of 99999)" }]
       title_width = 2 * margin + svg.text_width(title, :title)
-      if suits(:a4, list, none) { expect title_width <= 1385 }
-      if suits(:letter, list, none) { expect title_width <= 1297 }
+      for sheet in Paper.all {
+        if suits(sheet, list, none) { expect title_width <= paper.pixels_across(sheet) }
+      }
+
       expect_to_suit_if_its_drawing_fits(panels.make_panels(list, 8)[0])
     }
   }
@@ -198,7 +199,7 @@ test "a meaning of any one character is shown as typed, inside a panel that suit
   picture = reader.pictures(svg.document([draw(panel)]))[0]
   expect picture.meaning() == meaning
   picture.expect_everything_to_fit()
-  expect draw(panel).width <= 1297
+  expect Paper.all.all(sheet => draw(panel).width <= paper.pixels_across(sheet))
 }
 
 test "an accent in a meaning takes the same room however it was typed" {

@@ -33,9 +33,10 @@ test "a narrow panel is widened, and a wide one is shrunk and takes less of the 
   long = "m".repeat(60)
   [page] = pages_of(["a", long, "b"], :a4) else panic("they take one page")
   [narrow, wide, last] = page.places else panic("there are three panels")
-  expect narrow.drawing.width == 1385 and narrow.scale(:a4) == 1.0 and narrow.height == 69_600
+  space = paper.pixels_across(:a4)
+  expect narrow.drawing.width == space and narrow.scale(:a4) == 1.0 and narrow.height == 69_600
   expect wide.drawing == layout.draw(wide.panel)
-  expect (wide.scale(:a4) * F64(wide.drawing.width) - 1385.0).abs() < 0.000_001
+  expect (wide.scale(:a4) * F64(wide.drawing.width) - F64(space)).abs() < 0.000_001
   expect 0.0 <= F64(wide.height) - wide.scale(:a4) * 69_600.0 < 1.0
   expect last.top == wide.bottom() + 6000
 }

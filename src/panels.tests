@@ -172,13 +172,9 @@ test "a family that fits isn't split, even if it wouldn't fit without one of its
   expect make_panels(list[..11], 12, :a4).size == 2
 }
 
-// This goes by the whole drawing, and by the space inside the margins in pixels.
+// This goes by the whole drawing, and not by the program's own measure.
 fn is_drawn_within(sheet: Paper, list: [Word], meanings: Map<Text, Text>) -> Bool {
-  drawing = layout.draw(make_panels(list, list.size, none, meanings)[0])
-  match sheet {
-    :a4 => drawing.width <= 1385 and drawing.height <= 950
-    :letter => drawing.width <= 1297 and drawing.height <= 979
-  }
+  paper.has_room_for(sheet, layout.draw(make_panels(list, list.size, none, meanings)[0]))
 }
 
 test "no words make no panels, on any paper" (max_words: SmallLimit, glossary: Glossary) {

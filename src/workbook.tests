@@ -90,11 +90,11 @@ test "words of any width keep inside the margins" {
 }
 
 test "a panel is only shrunk if it's wider than the page, and just enough" {
-  (sheet, space) = each((Paper.a4, 1385), (Paper.letter, 1297))
+  sheet = each(Paper.all)
   list: List<Word> = [word("i".repeat(each(34..=42)))]
   width = layout.draw(panels.make_panels(list, 8)[0]).width
   scale = read_pages(book(list, 8, sheet), "page-")[0].panels[0].scale
-  expect is_close(scale * F64(width), F64(min(width, space)))
+  expect is_close(scale * F64(width), F64(min(width, paper.pixels_across(sheet))))
 }
 
 fn expect_practice_to_match_its_key(
