@@ -1,6 +1,7 @@
 import ./dejavu
 import ./entries { Entry }
-import ./reader { Reading }
+import ./readback
+import ./reader
 import ./samples { Glossary, Nonsense, Sample, SmallLimit, word }
 
 fn drawn(lines: [Str]) -> Drawing { draw(panels.make_panels(lines.map(word), 8)[0]) }
@@ -40,61 +41,42 @@ test "a change after a known prefix change is drawn after its base" {
   lines: List<Str> = ["effect = ex- fact"]
   expect texts(drawn(lines), :part) == ["ex", "fact"]
   expect texts(drawn(lines), :mark) == ["x → f", "fact → fect"]
-  expect_to_read_back((lines + ["fact", "effects = ex- fact -s"]).map(word), 8)
+  expect_sheet_to_read_back((lines + ["fact", "effects = ex- fact -s"]).map(word), 8)
 }
 
-fn as_read(found: Word) -> Reading {
-  parts = found.prefixes.reversed().map(affix => "{affix.letters}-")
-    + [found.base]
-    + found.suffixes.filter(affix => affix.letters != "").map(affix => "-{affix.letters}")
-  exceptions = (found.prefixes + found.suffixes).count(affix => affix.change.kind == :exception)
-  Reading { spelling: found.spelling, parts: parts.join(" "), exceptions }
-}
-
-// Draws the words, and checks that the paths in the SVG spell each of them once, and nothing else.
-fn expect_to_read_back(list: [Word], max_words: panels.WordLimit) {
+fn expect_sheet_to_read_back(list: [Word], max_words: panels.WordLimit) {
   if list.is_empty() { return }
   pictures = reader.pictures(svg.document(panels.make_panels(list, max_words).map(draw)))
-  for picture in pictures {
-    expect picture.readings().map(path => path.spelling).sorted()
-      == picture.finished_words().sorted()
-    expect picture.finished_words().size <= max_words
-    expect not picture.is_crowded(16)
-    picture.expect_words_beside_their_dots()
-    picture.expect_everything_to_fit()
-  }
-
-  expect pictures.flat_map(picture => picture.readings()).sorted()
-    == Set.of(list).map(as_read).sorted()
+  readback.expect_to_show(pictures, list, max_words)
 }
 
 test "the paths in a picture spell exactly the listed words" (
   chosen: List<Sample>,
   max_words: SmallLimit,
 ) {
-  expect_to_read_back(samples.words_of(chosen), max_words)
+  expect_sheet_to_read_back(samples.words_of(chosen), max_words)
 }
 
 test "every sample at once can be read back" {
-  expect_to_read_back(samples.words_of(samples.all()), each(1, 8, 100))
+  expect_sheet_to_read_back(samples.words_of(samples.all()), each(1, 8, 100))
 }
 
 test "each word is beside its own dot where every prefix goes with every suffix" {
   starts = samples.Start.all.first_items(each(1..=6))
   endings = samples.Ending.all.first_items(each(1..=9))
-  expect_to_read_back(samples.words_of(samples.grid(starts, endings)), 100)
+  expect_sheet_to_read_back(samples.words_of(samples.grid(starts, endings)), 100)
 }
 
 test "the marks on any exception give the exact spelling" (nonsense: Nonsense) {
-  expect_to_read_back([Word(nonsense.entry())], 8)
+  expect_sheet_to_read_back([Word(nonsense.entry())], 8)
 }
 
 test "a mark between two equal parts says which one changes" {
-  expect_to_read_back([word(each("xre = re- re", "rex = re- re", "re = re- re"))], 8)
+  expect_sheet_to_read_back([word(each("xre = re- re", "rex = re- re", "re = re- re"))], 8)
 }
 
 test "the heading over a very short word stays out of the margin" {
-  expect_to_read_back([word("p = p -p")], 8)
+  expect_sheet_to_read_back([word("p = p -p")], 8)
 }
 
 // Long runs of one letter are the worst case for an estimate of their width.
@@ -107,7 +89,7 @@ test "a word of any one letter stays inside its tiles, its marks and its panel" 
     "{run}{run}x = {run} -x",
     "x = {run}",
   ]
-  expect_to_read_back(lines.map(line => word(line)), each(1, 8))
+  expect_sheet_to_read_back(lines.map(line => word(line)), each(1, 8))
 }
 
 // The letters are narrow, middling and wide.
@@ -136,7 +118,7 @@ test "words of very different widths fit in one panel" (stem: Stretch, family: U
     Word(Entry { spelling, prefixes, base, suffixes })
   })
 
-  expect_to_read_back(list, 8)
+  expect_sheet_to_read_back(list, 8)
 }
 
 fn expect_to_suit_if_its_drawing_fits(panel: Panel) {
@@ -218,11 +200,9 @@ test "a meaning is on all of its base's panels and no others, and changes no pat
   pictures =
     reader.pictures(svg.document(panels.make_panels(list, max_words, none, meanings).map(draw)))
   expect pictures.size == plain.size
+  readback.expect_to_show(pictures, list, max_words, meanings)
   for at, picture in pictures {
-    expect picture.meaning() == meanings.get(picture.title().cut(' ').0)
     expect picture.labels() == plain[at].labels()
     expect picture.finished_words() == plain[at].finished_words()
-    picture.expect_words_beside_their_dots()
-    picture.expect_everything_to_fit()
   }
 }

@@ -3,6 +3,7 @@ import unicode
 import ./entries { Entry }
 import ./layout
 import ./panels
+import ./readback
 import ./reader { is_close }
 import ./samples { Glossary, Samples, SmallLimit, word }
 import ./words { Word }
@@ -42,8 +43,8 @@ fn expect_panels_in_place(printed: [reader.Page], sheet: Paper) {
   }
 }
 
-// The paths on the pages have to be those of the one sheet, which is tested against the list.
-fn expect_to_read_back(
+// The pages have to show the list, in its panels' order, with the same paths as the one sheet.
+fn expect_pages_to_read_back(
   list: [Word],
   max_words: panels.WordLimit,
   sheet: Paper,
@@ -54,13 +55,7 @@ fn expect_to_read_back(
   for at, page in printed { expect page.footer == "Page {at + 1} of {printed.size}" }
 
   pictures = printed.flat_map(page => page.panels.map(panel => panel.picture))
-  for picture in pictures {
-    expect picture.finished_words().size <= max_words and not picture.is_crowded(16)
-    expect picture.meaning() == meanings.get(picture.title().cut(' ').0)
-    picture.expect_words_beside_their_dots()
-    picture.expect_everything_to_fit()
-  }
-
+  readback.expect_to_show(pictures, list, max_words, meanings)
   expect pictures.map(picture => picture.finished_words().sorted())
     == panels.make_panels(list, max_words, sheet, meanings)
       .map(panel => panel.words.map(found => found.spelling).sorted())
@@ -75,18 +70,18 @@ test "the pages hold every word once, in panels that keep inside the margins" (
   sheet: Paper,
   glossary: Glossary,
 ) {
-  expect_to_read_back(samples.words_of(chosen), max_words, sheet, glossary.meanings())
+  expect_pages_to_read_back(samples.words_of(chosen), max_words, sheet, glossary.meanings())
 }
 
 test "every sample at once can be read back from the pages" {
-  expect_to_read_back(samples.words_of(samples.all()), each(1, 8, 100), each(Paper.all))
+  expect_pages_to_read_back(samples.words_of(samples.all()), each(1, 8, 100), each(Paper.all))
 }
 
 test "words of any width keep inside the margins" {
   list = List.filled_by(40, i => word("W".repeat(i + 1)))
     + List.filled_by(40, i => word("do{"i".repeat(2 * i + 1)} = do -{"i".repeat(2 * i + 1)}"))
     + [word("m".repeat(2000))]
-  expect_to_read_back(list, 8, each(Paper.all))
+  expect_pages_to_read_back(list, 8, each(Paper.all))
 }
 
 test "a panel is only shrunk if it's wider than the page, and just enough" {
