@@ -302,18 +302,24 @@ pub fn Picture.expect_practice_for(self, key: Picture, finished: [Text]) {
   })
 }
 
-// Every piece of text in the file, whether it's shown or not.
-pub fn all_text(svg: Str) -> List<Text> {
-  svg.lines()
-    .map(line => line.split('<').map(piece => copy (piece.cut('>').1 else "")).join(""))
+// Every piece of text in these lines of a file, whether it's shown or not.
+fn all_text(lines: [Str]) -> List<Text> {
+  lines
+    .map(line => unescaped(line.split('<').map(piece => copy (piece.cut('>').1 else "")).join("")))
     .filter(text => not text.is_empty())
 }
 
-// All that a page says outside its tiles and titles. A screen reader's title is the description.
+// A screen reader's title is the description.
+fn is_tile_or_title(line: Str) -> Bool {
+  ["<text class=\"part\"", "<text class=\"title\"", "<desc>"].any(start => line.starts_with(start))
+}
+
+pub fn text_in_tiles_and_titles(svg: Str) -> List<Text> {
+  all_text(svg.lines().filter(line => is_tile_or_title(line)))
+}
+
 pub fn text_outside_tiles_and_titles(svg: Str) -> List<Text> {
-  exempt: List<Str> = ["<text class=\"part\"", "<text class=\"title\"", "<desc>"]
-  others = svg.lines().filter(line => not exempt.any(start => line.starts_with(start)))
-  all_text(others.join("\n")).map(text => unescaped(text))
+  all_text(svg.lines().filter(line => not is_tile_or_title(line)))
 }
 
 // The tiles and marks along each path, with an exception's label in brackets.

@@ -143,6 +143,14 @@ test "a mark only loses its label for a word that's on its own page" {
   expect printed[0].panels[0].picture.labels() == ["pro, duce, [{label}], ion"]
 }
 
+// A space, a comma or an apostrophe ends a word, and a hyphen reads as a space.
+fn has_in_any_capitals(text: Str, wanted: Str) -> Bool {
+  shown = unicode.upper(" {text} ").replace("-", " ")
+  letters = unicode.upper(wanted).replace("-", " ")
+  edges: List<Str> = [" ", ",", "'"]
+  edges.any(before => edges.any(after => shown.contains("{before}{letters}{after}")))
+}
+
 fn expect_nothing_to_be_given_away(
   list: [Word],
   max_words: panels.WordLimit,
@@ -150,17 +158,24 @@ fn expect_nothing_to_be_given_away(
 ) {
   saved = book(list, max_words, :a4, has_practice: true, meanings: meanings)
   keys = read_pages(saved, "page-")
+  var asked = Set<Text>()
   for at, key in keys {
-    parts = key.panels.flat_map(panel => panel.picture.parts())
-    shown = reader.all_text(saved[keys.size + at].contents)
-      .flat_map(text => text.replace(",", " ").words().map(found => copy found))
-    expect parts.all(part => shown.has(part))
-    for panel in key.panels {
-      for finished in panel.picture.finished_words() {
-        expect parts.has(finished) or not shown.has(finished)
-      }
+    practice = saved[keys.size + at].contents
+    parts = Set.of(key.panels.flat_map(panel => panel.picture.parts()))
+
+    // Tiles and titles are let off, so they have to hold just the parts, and any "(2 of 4)".
+    let_off = reader.text_in_tiles_and_titles(practice)
+    expect Set.of(let_off.map(text => copy text.cut_text(" (").0)) == parts
+
+    shown = reader.text_outside_tiles_and_titles(practice)
+    for finished in key.panels.flat_map(panel => panel.picture.finished_words()) {
+      asked.add(finished)
+      if parts.has(finished) { continue }
+      for text in shown { expect not has_in_any_capitals(text, finished) }
     }
   }
+
+  expect asked == Set.of(list.map(found => found.spelling))
 }
 
 test "no text on a practice page is one of its finished words, unless that's a part" (
@@ -227,13 +242,6 @@ test "a meaning that's all blanks still fits its practice panel" {
   picture.expect_everything_to_fit()
 }
 
-// A space or an apostrophe ends a word, and a hyphen reads as a space.
-fn has_in_any_capitals(text: Str, wanted: Str) -> Bool {
-  shown = unicode.upper(" {text} ").replace("-", " ")
-  letters = unicode.upper(wanted).replace("-", " ")
-  [" ", "'"].any(before => [" ", "'"].any(after => shown.contains("{before}{letters}{after}")))
-}
-
 // Two are headings, and one has more letters in capitals.
 table Piece | letters: Str {
   go        | "go"
@@ -293,13 +301,5 @@ test "outside its tiles and titles, a page has no word to write, in any capitals
     if drawn.meaning is some(meaning) { meanings[drawn.base.text()] = "as in {meaning.text()}" }
   }
 
-  for page in pages.paginate(panels.make_panels(list, 8, :a4, meanings), :a4) {
-    asked = page.places.flat_map(place => place.panel.words)
-    parts = asked.flat_map(found => found.suffixes.map(affix => affix.letters) + [found.base])
-    shown = reader.text_outside_tiles_and_titles(files([page], :a4, true)[1].contents)
-    for found in asked {
-      if parts.has(found.spelling) { continue }
-      for text in shown { expect not has_in_any_capitals(text, found.spelling) }
-    }
-  }
+  expect_nothing_to_be_given_away(list, 8, meanings)
 }
