@@ -1,16 +1,15 @@
 // These tests run the real main on a simulated machine.
 import server/scenarios { CommandResult, run_command }
+import ./command/helpers {
+  failure, five_families, labels_in, left_over, meanings_in, paths_in, saved_file,
+}
 import ./reader
 import ./samples { Ligature, Samples, SmallLimit }
 
-const word_list = "# Week 1\nhope\nunhopeful = un- hope -ful\n"
+pub const word_list = "# Week 1\nhope\nunhopeful = un- hope -ful\n"
 
-fn with_tool(scene: fn()) {
+pub fn with_tool(scene: fn()) {
   scenarios.run(main, autostart: false, files: [("words.txt", word_list)], scene)
-}
-
-fn failure(exit_code: Int, messages: [Str]) -> CommandResult {
-  CommandResult { exit_code, stderr: messages.map(message => "word-panels: {message}\n").join("") }
 }
 
 test "the list comes from a file or from standard input" with scenarios {
@@ -113,82 +112,6 @@ test "--max-words decides when a family is split" with scenarios {
   })
 }
 
-test "--out saves each panel, and points out files that are left from before" with scenarios {
-  with_tool(() => {
-    expect run_command("words.txt --out week/1 --max-words 1")
-      == CommandResult { stdout: "hope-1.svg\nhope-2.svg\n" }
-    second = scenarios.read_file("week/1/hope-2.svg") else ""
-    expect second.contains("<desc>Words built on hope: unhopeful</desc>")
-
-    expect run_command("words.txt -o week/1") == CommandResult {
-      stdout: "hope-1.svg\n",
-      stderr: "word-panels: hope-2.svg is also in the folder, and isn't from this list\n",
-    }
-
-    expect scenarios.read_file("week/1/hope-1.svg") == run_command("words.txt").stdout
-    expect scenarios.read_file("week/1/hope-2.svg") == second
-  })
-}
-
-test "a list with a mistake saves nothing" with scenarios {
-  with_tool(() => {
-    expect run_command("--out panels", input: "hope\nhope!\n").exit_code == 1
-    expect scenarios.read_file("panels/hope-1.svg") is none
-  })
-}
-
-test "a folder that can't be made is reported, and the list isn't harmed" with scenarios {
-  with_tool(() => {
-    outcome = run_command("words.txt --out words.txt")
-    expect outcome.exit_code == 3 and outcome.stderr.contains("the output is incomplete")
-    expect scenarios.read_file("words.txt") == word_list
-  })
-}
-
-// Each path in these files, as a line of a word list, and whether it passes an exception.
-fn paths_in(files: [Text]) -> List<(Text, Bool)> {
-  files
-    .flat_map(file => reader.pictures(file))
-    .flat_map(picture => picture.readings())
-    .map(path => ("{path.spelling} = {path.parts}", path.exceptions > 0))
-    .sorted()
-}
-
-test "the printed sheet and the saved files both read back as the list that was typed" (
-  chosen: Samples,
-  max_words: SmallLimit,
-) with scenarios {
-  input = chosen.map(sample => sample.line() + "\n").join("")
-  expected = Set.of(chosen)
-    .map(sample => (sample.line().words().list().join(" "), sample.ending.is_exception))
-    .sorted()
-  exceptions = chosen
-    .filter(sample => sample.ending.is_exception)
-    .map(
-      sample => "word-panels: '{sample.spelling()}' fits no known pattern, so it's marked as an exception\n"
-    )
-    .join("")
-  missed_changes = Set.of(chosen)
-    .filter(sample => sample.ending == :poseing)
-    .map(sample => {
-      "word-panels: check '{sample.spelling()}': the usual pattern gives '{sample.start.letters}posing'\n"
-    })
-    .join("")
-  warnings = exceptions + missed_changes
-
-  with_tool(() => {
-    printed = run_command("--max-words {max_words}", input: input)
-    expect printed.exit_code == 0 and printed.stderr == warnings
-    expect paths_in([printed.stdout]) == expected
-
-    saved = run_command("--max-words {max_words} --out panels", input: input)
-    expect saved.exit_code == 0 and saved.stderr == warnings
-    files = saved.stdout.lines()
-      .map(name => scenarios.read_file("panels/{name}") else panic("{name} is missing"))
-    expect paths_in(files) == expected
-  })
-}
-
 test "a family is split above eight words, unless the user says otherwise" with scenarios {
   with_tool(() => {
     lines = List.filled_by(9, i => "do{i} = do -{i}\n")
@@ -214,16 +137,6 @@ test "each kind of mistake says how to mend the line" with scenarios {
   })
 }
 
-test "a base with a hyphen is one tile, and names its file" with scenarios {
-  with_tool(() => {
-    input = "x-ray = x-ray\nx-rays = x-ray -s\nwell-being = well-being\n"
-    expect run_command("--out panels", input: input)
-      == CommandResult { stdout: "x-ray-1.svg\nwell-being-1.svg\n" }
-    file = scenarios.read_file("panels/x-ray-1.svg") else panic("the panel is missing")
-    expect paths_in([file]) == [("x-ray = x-ray", false), ("x-rays = x-ray -s", false)]
-  })
-}
-
 test "hyphens that may hide a word's parts are still a mistake" with scenarios {
   with_tool(() => {
     advice = "isn't one part. Put spaces between the parts, as in: unhopeful = un- hope -ful"
@@ -240,18 +153,6 @@ test "a comment ends with its line, in a list that was saved with carriage retur
     expect outcome.stdout.contains("<desc>Words built on hope: hope, hoping</desc>")
   })
 }
-
-fn saved_file(name: Str) -> Text {
-  scenarios.read_file("book/{name}") else panic("{name} is missing")
-}
-
-const five_families = """
-  hoping = hope -ing
-  boxes = box -s
-  tries = try -s
-  hopping = hop -ing
-  impossible = in- possible
-  """
 
 const play = """
   play
@@ -361,19 +262,6 @@ test "--practice adds a practice page for each page, and leaves those as they we
   })
 }
 
-// Each panel in a saved picture or page, as "title: meaning".
-fn meanings_in(name: Str) -> List<Text> {
-  file = saved_file(name)
-  pictures = if name.starts_with("page-") or name.starts_with("practice-") {
-    reader.page(file).panels.map(panel => panel.picture)
-  } else {
-    reader.pictures(file)
-  }
-
-  for picture in pictures { picture.expect_everything_to_fit() }
-  pictures.map(picture => "{picture.title()}: {picture.meaning() else "none"}")
-}
-
 test "a meaning may come anywhere, and doesn't affect the order of families" with scenarios {
   with_tool(() => {
     input = "hope: to wish for\nproduce = pro- duce\nhoping = hope -ing\nduce: to lead or bring\n"
@@ -473,11 +361,6 @@ test "a meaning changes no word, no path and no warning" (chosen: Samples, place
     expect outcome.exit_code == 0 and outcome.stderr == plain.stderr
     expect paths_in([outcome.stdout]) == paths_in([plain.stdout])
   })
-}
-
-// The tiles and marks of each path in these saved panels.
-fn labels_in(names: [Str]) -> List<Text> {
-  names.flat_map(name => reader.pictures(saved_file(name))[0].labels())
 }
 
 test "a word to write is blanked out of a meaning that has it with a ligature" with scenarios {
@@ -611,70 +494,5 @@ test "tiles and titles stay whole on a practice page" with scenarios {
     pictures = reader.page(saved_file("practice-1.svg")).panels.map(panel => panel.picture)
     expect pictures.map(picture => picture.title()) == ["well-being", "be"]
     expect pictures.flat_map(picture => picture.labels()) == ["well-being", "be, ing"]
-  })
-}
-
-fn left_over(names: [Str]) -> Text {
-  names
-    .map(name => "word-panels: {name} is also in the folder, and isn't from this list\n")
-    .join("")
-}
-
-test "panels and a workbook can share a folder, and each points out the other" with scenarios {
-  with_tool(() => {
-    old_book = "<p>Last week's workbook</p>\n"
-    scenarios.write_file("book/page-1.svg", "<svg/>\n")
-    scenarios.write_file("book/print.html", old_book)
-    input = "pages = page -s\nPractices = Practice -s\nPage\npageant\n"
-    expect run_command("--out book", input: input) == CommandResult {
-      stdout: "page_1.svg\npractice_1.svg\npage_2.svg\npageant-1.svg\n",
-      stderr: left_over(["page-1.svg", "print.html"]),
-    }
-
-    expect saved_file("page-1.svg") == "<svg/>\n" and saved_file("print.html") == old_book
-    expect run_command("--out book --paper a4 --practice", input: "hoping = hope -ing\n")
-      == CommandResult {
-        stdout: "page-1.svg\npractice-1.svg\nprint.html\n",
-        stderr: left_over(["page_1.svg", "page_2.svg", "pageant-1.svg", "practice_1.svg"]),
-      }
-  })
-}
-
-// A base is made from the name of one of the workbook's files, whatever those are called.
-data Namesake { file: u8, has_number: Bool, capitals: u8 }
-
-fn Namesake.line(self, names: [Str]) -> Text {
-  stem = names[Int(@file) % names.size].cut('.').0
-  letters = if @has_number { stem } else { stem.cut('-').0 }
-  count = Int(@capitals) % (letters.size + 1)
-  base = letters[..count].upper_ascii() + letters[count..]
-  "{base} = {base}\n"
-}
-
-type Namesakes = List<Namesake> where 1 <= it.size <= 6
-
-test "neither panels nor a workbook replace the other's files, and each names them all" (
-  namesakes: Namesakes,
-) with scenarios {
-  with_tool(() => {
-    save_book = "--out book --paper a4 --practice"
-    book = run_command(save_book, input: five_families)
-    book_names = book.stdout.lines()
-    book_files = book_names.map(name => saved_file(name))
-
-    input = namesakes.map(namesake => namesake.line(book_names)).join("")
-    single = run_command("--out book", input: input)
-    panel_names = single.stdout.lines()
-    panel_files = panel_names.map(name => saved_file(name))
-    expect book_names.map(name => saved_file(name)) == book_files
-    expect single.exit_code == 0 and single.stderr == left_over(book_names.sorted())
-
-    // Many disks can't tell capitals apart.
-    all_names = book_names + panel_names
-    expect Set.of(all_names.map(name => name.lower_ascii())).size == all_names.size
-
-    expect run_command(save_book, input: five_families)
-      == CommandResult { stdout: book.stdout, stderr: left_over(panel_names.sorted()) }
-    expect panel_names.map(name => saved_file(name)) == panel_files
   })
 }
