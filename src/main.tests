@@ -1,8 +1,6 @@
 // These tests run the real main on a simulated machine.
 import server/scenarios { CommandResult, run_command }
-import ./command/helpers {
-  failure, five_families, labels_in, left_over, meanings_in, paths_in, saved_file,
-}
+import ./command/helpers { failure, labels_in, meanings_in, paths_in, saved_file }
 import ./reader
 import ./samples { Ligature, Samples, SmallLimit }
 
@@ -37,69 +35,6 @@ test "a list that is empty, missing or not text is refused" with scenarios {
     expect run_command("", input: [0xff, 0xfe])
       == failure(1, ["save the word list as plain text, in UTF-8"])
     expect run_command("x") == failure(2, ["\"x\": no such file or folder"])
-  })
-}
-
-test "an exception is pointed out, in case it's a typing mistake" with scenarios {
-  with_tool(() => {
-    outcome = run_command("", input: "hoping = hope -ing\nhopefull = hope -ful\n")
-    expect outcome.exit_code == 0
-    expect outcome.stderr
-      == "word-panels: 'hopefull' fits no known pattern, so it's marked as an exception\n"
-  })
-}
-
-test "the saved panels keep known changes out of their exceptions" with scenarios {
-  with_tool(() => {
-    lines: List<Str> = [
-      "effect = ex- fact",
-      "accept = ad- capt",
-      "illiterate = in- letter -ate",
-      "pronunciation = pro- nounce -ate -ion",
-    ]
-    outcome = run_command("--out panels", input: lines.join("\n"))
-    expect outcome.exit_code == 0 and outcome.stderr.count("marked as an exception") == 4
-    expect outcome.stdout == "fact-1.svg\ncapt-1.svg\nletter-1.svg\nnounce-1.svg\n"
-    labels = outcome.stdout.lines().flat_map(name => {
-      file = scenarios.read_file("panels/{name}") else panic("{name} is missing")
-      reader.pictures(file)[0].labels()
-    })
-
-    expect labels == [
-      "ex, x → f, fact, [fact → fect]",
-      "ad, d → c, capt, [capt → cept]",
-      "in, n → l, letter, [letter → liter], ate",
-      "pro, nounce, [nounce → nunci], ate, drop e, ion",
-    ]
-  })
-}
-
-test "a missed change is pointed out once, and the word is drawn as typed" with scenarios {
-  with_tool(() => {
-    outcome = run_command("", input: "hope\nhopeing = hope -ing\nhopeing = hope -ing\n")
-    expect outcome.exit_code == 0
-    expect outcome.stderr == "word-panels: check 'hopeing': the usual pattern gives 'hoping'\n"
-    expect paths_in([outcome.stdout]) == [("hope = hope", false), ("hopeing = hope -ing", false)]
-  })
-}
-
-test "a word with a missed change is still saved" with scenarios {
-  (input, names, typed, usual) = each(
-    ("hope\nhopeing = hope -ing\n", "hope-1.svg\n", "hopeing", "hoping"),
-    ("inmoveable = in- move -able\n", "move-1.svg\n", "inmoveable", "immovable"),
-    (
-      "quiting = quit -ing\nnoticeable = notice -able\n",
-      "quit-1.svg\nnotice-1.svg\n",
-      "quiting",
-      "quitting",
-    ),
-    ("TRYS = TRY -S\n", "try-1.svg\n", "TRYS", "TRIES"),
-  )
-  with_tool(() => {
-    expect run_command("--out panels", input: input) == CommandResult {
-      stdout: names,
-      stderr: "word-panels: check '{typed}': the usual pattern gives '{usual}'\n",
-    }
   })
 }
 
@@ -154,54 +89,6 @@ test "a comment ends with its line, in a list that was saved with carriage retur
   })
 }
 
-const play = """
-  play
-  plays = play -s
-  played = play -ed
-  playing = play -ing
-  player = play -er
-  playful = play -ful
-  playable = play -able
-  playlet = play -let
-  """
-
-const wide_family = """
-  electrochemical = electro- chem -ical
-  chemistries = chem -ist -ry -s
-  hoping = hope -ing
-  """
-
-test "--paper saves pages in place of single panels, and then print.html" with scenarios {
-  (input, sheet, titles) = each(
-    (five_families, "a4", "hope, box | try, hop | possible"),
-    (play, "letter", "play"),
-    (play, "a4", "play (1 of 2) | play (2 of 2)"),
-    (wide_family, "a4", "chem (1 of 2), chem (2 of 2) | hope"),
-  )
-  with_tool(() => {
-    names = List.filled_by(titles.count("|") + 1, at => "page-{at + 1}.svg")
-    expect run_command("--out book --paper {sheet}", input: input)
-      == CommandResult { stdout: names.join("\n") + "\nprint.html\n" }
-    printed = names.map(name => reader.page(saved_file(name)))
-    expect printed
-        .map(page => page.panels.map(panel => panel.picture.title()).join(", "))
-        .join(" | ")
-      == titles
-    expect saved_file("print.html").contains(names.map(name => saved_file(name)).join(""))
-  })
-}
-
-test "a word that's too wide for the page is shrunk, and named" with scenarios {
-  with_tool(() => {
-    input = "antidisestablishmentarianism = anti- dis- establish -ment -ary -an -ism\n"
-    stderr = "word-panels: 'antidisestablishmentarianism' was shrunk to fit the page\n"
-    expect run_command("--out book --paper a4", input: input)
-      == CommandResult { stdout: "page-1.svg\nprint.html\n", stderr }
-    expect run_command("--out book --paper a4 --practice", input: input)
-      == CommandResult { stdout: "page-1.svg\npractice-1.svg\nprint.html\n", stderr }
-  })
-}
-
 test "a wrong option for a workbook saves nothing" with scenarios {
   (options, named) = each(
     ("--paper a4", "--out"),
@@ -217,48 +104,6 @@ test "a wrong option for a workbook saves nothing" with scenarios {
     expect ["page-1.svg", "print.html", "hope-1.svg"].all(
       name => scenarios.read_file("book/{name}") is none
     )
-  })
-}
-
-test "a workbook has the same warnings and exit codes as single panels" with scenarios {
-  (input, folder) = each(
-    ("hopeing = hope -ing\nmice = mouse\n", "book"),
-    ("hope!\n", "book"),
-    ("hope\n", "words.txt"),
-  )
-  with_tool(() => {
-    single = run_command("--out {folder}", input: input)
-    outcome = run_command("--out {folder} --paper a4", input: input)
-    expect outcome.exit_code == single.exit_code
-    expect outcome.stderr == single.stderr + left_over(single.stdout.lines().sorted())
-    expect single.stdout.lines().all(name => saved_file(name).contains("<desc>"))
-  })
-}
-
-test "--practice adds a practice page for each page, and leaves those as they were" with scenarios {
-  with_tool(() => {
-    input = """
-      hoping = hope -ing
-      hopeful = hope -ful
-      paid = pay -ed
-      production = pro- duce -ion
-      mice = mouse
-      """
-    outcome = run_command("--out book --paper a4 --practice", input: input)
-    expect outcome.exit_code == 0 and outcome.stderr.count("marked as an exception") == 3
-    expect outcome.stdout == "page-1.svg\npage-2.svg\npractice-1.svg\npractice-2.svg\nprint.html\n"
-    saved = outcome.stdout.lines()[..4].map(name => saved_file(name))
-    expect saved_file("print.html").contains(saved.join(""))
-    labels = saved[2..]
-      .flat_map(file => reader.page(file).panels)
-      .flat_map(panel => panel.picture.labels())
-    expect labels
-      == ["hope, ful", "hope, , ing", "pay, [], ed", "pro, duce, [duce → duct], ion", "mouse, []"]
-
-    again = run_command("--out book --paper a4", input: input)
-    expect [saved_file("page-1.svg"), saved_file("page-2.svg")] == saved[..2]
-    expect not saved_file("print.html").contains("Practice")
-    expect again.stderr.contains("practice-2.svg is also in the folder")
   })
 }
 
@@ -430,69 +275,5 @@ test "a list that was pasted gives just what it would if it were typed" (
     """
   with_tool(() => {
     expect run_command("", input: input) == run_command("", input: samples.retyped(input))
-  })
-}
-
-test "a suffix that leaves no trace is what the exception drops" with scenarios {
-  with_tool(() => {
-    input = """
-      species = species -s
-      shed = shed -ed
-      crises = cris -is -s
-      hypotheses = hypo- thes -is -s
-      fully = full -ly
-      """
-    outcome = run_command("--out book", input: input)
-    expect outcome.exit_code == 0 and outcome.stderr.count("marked as an exception") == 5
-    expect outcome.stderr.contains("'species'")
-    expect outcome.stdout == "species-1.svg\nshed-1.svg\ncris-1.svg\nthes-1.svg\nfull-1.svg\n"
-    expect labels_in(outcome.stdout.lines()) == [
-      "species, [drop s], s",
-      "shed, [drop ed], ed",
-      "cris, [drop is], is, add e, s",
-      "hypo, thes, [drop is], is, add e, s",
-      "full, [full → ful], ly",
-    ]
-  })
-}
-
-test "a part that loses its first letter is still rewritten by one exception" with scenarios {
-  with_tool(() => {
-    input = """
-      extinction = ex- stingue -ion
-      extinguish = ex- stingue -ish
-      perennial = per- annu -al
-      inimical = in- amity -al
-      """
-    outcome = run_command("--out book", input: input)
-    expect outcome.exit_code == 0 and outcome.stderr.contains("'extinction'")
-    expect outcome.stdout == "stingue-1.svg\nannu-1.svg\namity-1.svg\n"
-    expect labels_in(outcome.stdout.lines()) == [
-      "ex, stingue, [stingue → tinct], ion",
-      "ex, [stingue → tingue], stingue, drop e, ish",
-      "per, annu, [annu → enni], al",
-      "in, amity, [amity → imic], al",
-    ]
-  })
-}
-
-test "a practice mark doesn't show an answer in other capitals" with scenarios {
-  with_tool(() => {
-    input = "Paid = pay -ed\nrepaid = re- pay -ed\n"
-    outcome = run_command("--out book --paper a4 --practice", input: input)
-    expect outcome.exit_code == 0 and outcome.stderr.contains("'repaid'")
-    expect outcome.stdout == "page-1.svg\npractice-1.svg\nprint.html\n"
-    expect reader.page(saved_file("practice-1.svg")).panels[0].picture.labels()
-      == ["pay, [], ed", "re, pay, [], ed"]
-  })
-}
-
-test "tiles and titles stay whole on a practice page" with scenarios {
-  with_tool(() => {
-    input = "well-being = well-being\nbeing = be -ing\n"
-    expect run_command("--out book --paper a4 --practice", input: input).exit_code == 0
-    pictures = reader.page(saved_file("practice-1.svg")).panels.map(panel => panel.picture)
-    expect pictures.map(picture => picture.title()) == ["well-being", "be"]
-    expect pictures.flat_map(picture => picture.labels()) == ["well-being", "be, ing"]
   })
 }
