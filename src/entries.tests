@@ -95,7 +95,7 @@ test "no ASCII character silently cuts a line short" {
   expect_kept_or_refused(Char(u8(each(0..128))))
 }
 
-test "no other character silently cuts a line short" (c: Char) { expect_kept_or_refused(c) }
+test "no character of any script silently cuts a line short" (c: Char) { expect_kept_or_refused(c) }
 
 test "a meaning is the rest of its line, without a comment or the spaces at its ends" {
   line = each("duce: to lead", "duce:to lead", " duce\u{a0}:\tto lead\t# week 3: a = b")

@@ -43,7 +43,7 @@ test "regular changes are found at their joins" {
   expect not word(line).has_exception()
 }
 
-test "a regular change is regular in capitals too" {
+test "a known pattern holds in capitals" {
   (line, expected) = each(
     ("HOPING = HOPE -ING", "dropped E+>"),
     ("HOPing = HOPE -ing", "dropped E+>"),
@@ -59,7 +59,7 @@ test "a regular change is regular in capitals too" {
   expect changes_in(line) == expected
 }
 
-test "any other change is an exception, which is as small as it can be" {
+test "a change that fits no pattern is an exception, which is as small as it can be" {
   (line, expected) = each(
     ("truly = true -ly", "exception e+>"),
     ("daily = day -ly", "exception y+>i"),
@@ -128,12 +128,12 @@ test "a part that keeps its first letter has one exception, which follows it" {
   expect changes_in(line) == expected
 }
 
-test "a part that loses its first letter has one exception too" {
+test "a part that loses its first letter is replaced whole, by one exception" {
   expect changes_in("extinction = ex- stingue -ion") == "plain, exception stingue+>tinct"
   expect changes_in("excision = ex- scind -ion") == "plain, exception scind+>cis"
 }
 
-test "the join before such a part keeps its own change" {
+test "the join before a part that's replaced whole keeps its own change" {
   (line, expected) = each(
     ("Perennial = per- annu -al", "exception per+>Per, exception annu+>enni"),
     ("etinction = ex- stingue -ion", "exception x+>, exception stingue+>tinct"),
@@ -473,7 +473,10 @@ test "if dropping a suffix spells a word, the last that would do is its only exc
 type Echo = e | s | es | se | y | ies
 type Echoes = List<Echo> where 2 <= it.size <= 6
 
-test "that holds however the parts' letters repeat" (parts: Echoes, choice: u16) {
+test "the last suffix that would do is dropped, however the parts' letters repeat" (
+  parts: Echoes,
+  choice: u16,
+) {
   expect_the_last_suffix_that_can_to_go(
     entry_of("", parts.map(part => copy part.name), 0),
     Int(choice),

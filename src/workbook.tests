@@ -133,7 +133,7 @@ test "a panel that's shrunk is shrunk alike for practice" {
   expect_practice_to_match_its_key(list, 8, each(Paper.all))
 }
 
-test "a mark only loses its label for a word that's on its own page" {
+test "a practice mark only loses its label for a word that's on its own page" {
   (lines, label) = each(
     (["production = pro- duce -ion", "duct", "hope"], ""),
     (["production = pro- duce -ion", "hope", "duct"], "duce → duct"),
@@ -192,7 +192,7 @@ type Pick = Int where 0 <= it <= 3
 type Picks = List<Pick> where 1 <= it.size <= 3
 type Jumbles = List<Jumble> where 1 <= it.size <= 8
 
-test "nor is a word given away among exceptions of every kind" (jumbles: Jumbles) {
+test "a practice page gives no word away among exceptions of every kind" (jumbles: Jumbles) {
   pieces: List<Text> = ["go", "ed", "win", "e"]
   list = jumbles.map(jumble => Word(Entry {
     spelling: jumble.spelling.map(pick => pieces[pick]).join(""),
@@ -214,7 +214,7 @@ test "a word isn't given away by a heading, a description or the letters that a 
   expect_nothing_to_be_given_away(lines.map(word), 8)
 }
 
-test "nor is a word given away by a meaning that names some of the list" (
+test "a practice page gives no word away by a meaning that names some of the list" (
   chosen: Samples,
   max_words: SmallLimit,
 ) {
@@ -286,7 +286,7 @@ data CasedWord { spelling: Compound, base: Compound, suffix: Cased?, meaning: Co
 
 type CasedWords = List<CasedWord> where 1 <= it.size <= 6
 
-test "outside its tiles and titles, a page has no word to write, in any capitals" (
+test "outside its tiles and titles, a practice page has no word to write, in any capitals" (
   chosen: CasedWords,
 ) {
   list = chosen.map(drawn => Word(Entry {
