@@ -67,13 +67,13 @@ pub fn cheapest(
 }
 
 fn Constraints.are_broken_by(self, from: Place, to: Place) -> Bool {
-  breaks_pin(from, to, @pins) or (opens_exception(from, to) and @closed_join == some(from.part))
+  if to.part != from.part { return breaks_pin(to, @pins) }
+  @closed_join is some(join) and join == from.part and opens_exception(from, to)
 }
 
-fn breaks_pin(from: Place, to: Place, pins: Pins) -> Bool {
-  to.part != from.part
-    and pins.get(to.part) is some(spelled)
-    and to != Place { part: to.part, offset: 0, spelled }
+// Whether a walk may not enter a part at this place.
+fn breaks_pin(to: Place, pins: Pins) -> Bool {
+  pins.get(to.part) is some(spelled) and to != Place { part: to.part, offset: 0, spelled }
 }
 
 fn opens_exception(from: Place, to: Place) -> Bool { from.offset is not none and to.offset is none }
