@@ -1,27 +1,49 @@
 # Word Family Panels
 
-Shows how words are built, for a dyslexic student and her tutor. Give it words with their parts, and
-it draws a roomy SVG panel for each base, with prefixes and suffixes nested outward and each
-spelling change marked at its join. To read a word, start at a triangle and follow the line to a
-dot. The finished word is beside the dot.
+This program shows a dyslexic student how her course vocabulary is built. She or her tutor lists
+words with their parts. The program draws a roomy panel for each base, with the prefixes and
+suffixes around it, and marks each spelling change where two parts meet.
 
-## Running it
-Build it with `stet build`, which writes tmp/main. Then:
+## Making a workbook
+Run these commands in the project's folder. They save a short word list, build the program and turn
+the list into a workbook.
 
-    tmp/main examples/words.txt > sheet.svg       # every panel on one sheet
-    tmp/main examples/words.txt --out panels      # a file for each: panels/hope-1.svg, ...
-    tmp/main examples/words.txt --max-words 4 > sheet.svg
-    tmp/main examples/words.txt --out book --paper a4 --practice    # then print book/print.html
+    cat > words.txt <<'END'
+    hope: to wish for
+    hoping = hope -ing
+    unhopeful = un- hope -ful
+    happiness = happy -ness
+    END
+    stet build
+    tmp/main words.txt --out book --paper a4 --practice
+
+Then open book/print.html in a web browser, and print it at a scale of 100%. You get the answer
+pages, and then the same pages with blanks for the student to fill in. For US paper, write
+`--paper letter`.
+
+To read a word, start at a triangle and follow the line to a dot. The finished word is beside the
+dot.
+
+## Other ways to run it
+Without `--paper`, the program makes SVG pictures to look at in a browser. The first command below
+puts every panel on one sheet, and the second saves a file for each, such as panels/hope-1.svg. The
+third reads its list from standard input.
+
+    tmp/main examples/words.txt > sheet.svg
+    tmp/main examples/words.txt --out panels --max-words 4
     echo 'unhopeful = un- hope -ful' | tmp/main > sheet.svg
 
-Open the files in a web browser. A family with more than 8 words, or `--max-words`, is split by its
-endings. The exit code is 1 for a mistake in the list, 2 for a wrong option or a list that can't be
-read, and 3 if the panels or any other output can't be written.
+A family is all the words with one base. If it has more than 8 words, or more than `--max-words`,
+it's split by its endings. A word's ending is its suffixes, compared from the base outward, so
+"hopefully" goes with "hopeful", and not with "hopelessly".
 
-## A workbook
+The exit code is 1 for a mistake in the list, 2 for a wrong option or a list that can't be read, and
+3 if the panels or any other output can't be written.
+
+## What's in a workbook
 `--paper a4` or `--paper letter`, with `--out`, saves landscape pages in place of single panels:
 page-1.svg, page-2.svg and so on. The last file, print.html, has them all and needs no other file.
-Print it from a browser, at a scale of 100%, to get one page to a sheet at its true size.
+It prints one page to a sheet, at its true size.
 
 Single panels can share a workbook's folder. Those for the bases "page" and "practice", in any
 capitals, are named page_1.svg, practice_1.svg and so on, so neither replaces the other's files. A
@@ -61,6 +83,8 @@ U+FB00 to U+FB06 is drawn, matched and counted as its plain letters: ff, fi, fl,
 Other characters, such as æ, stay as they are, so "æon" and "aeon" are different words.
 
 ## Known patterns
+These are the regular spelling changes, and the marks that they get.
+
 | Mark | Where | Examples |
 |-|-|-|
 | drop e | before a vowel or y | hoping, shiny |
@@ -72,6 +96,9 @@ Other characters, such as æ, stay as they are, so "æon" and "aeon" are differe
 | add e, add k | between s, x, z, ch, sh or o and -s; between c and e, i or y | boxes, panicking |
 | n → m, and so on | ad-, com-, con-, dis-, en-, ex-, in-, ob-, sub- or syn- suits the next letter | impossible, affix |
 | add hyphen | after a prefix | re-enter |
+
+The patterns hold only before a suffix, apart from the last two, which are for prefixes. So
+`wherever = where- ever` is an exception.
 
 Any other change gets a dashed mark that says "exception", such as mit → miss. The command lists
 those words as it runs, since a typing mistake looks the same. A known prefix change keeps its own
@@ -102,77 +129,49 @@ typed, and the exit code is 0.
 The vowels here are a, e, i, o, u (except after q) and y (except at a part's start). The rule is a
 guess: it names "ageing" and "input", which are right, and misses "openning", which is wrong.
 
-## How far it's checked
-The proofs begin once the list has been read as words, parts and meanings. They end at the
-arrangement of each panel and its place on a page. What's then drawn and saved is only tested. The
-proofs don't say how long a run takes, or that it has enough memory.
+So a warning can name a right word and suggest a wrong spelling. It suggests "sufferring" for
+`suffering = sub- fer -ing`, and "oxigen" for `oxygen = oxy -gen`. That compound gets no warning if
+it's entered as `oxy- gen`.
 
-**Proved**
-- Each word is in exactly one panel, which is for its base, and has exactly one path there. Every
-  path in a panel is a listed word.
+## How far it's checked
+`stet prove` checks the proofs, and `stet test --scripts` runs the tests.
+
+**These rules are proved,** from the list as it was read to the plan of each panel and page. The
+proofs say nothing about a run's time or memory.
+- Each word has exactly one path, in exactly one panel, which is for its base. Every path in a panel
+  is a listed word.
 - A word keeps the spelling and the parts that were entered. Applying its changes to those parts
   gives its exact spelling, and so do the letters of the finished word.
-- No part loses letters to two exceptions.
-- The search for a word's changes never gives up, and never splits a character.
-- A change is called an exception exactly when no known pattern gives it at the join where it's
-  marked. Otherwise it's classed as that pattern. The patterns themselves are only tested, and so
-  is the choice of which letters a mark covers, and at which join.
-- No panel is empty, or has more words than `--max-words`. With `--paper`, a panel of several words
-  also fits the page, by the program's own measure. That this agrees with the drawing is only tested.
-- A family that fits in one panel isn't split. In a larger family, words that share an ending stay
-  together if they fit. Endings are compared from the base outward, so "hopefully" goes with
-  "hopeful", and not with "hopelessly". That a mark at the end of "effect" isn't an ending is only
-  tested.
-- Each panel has one place in the workbook, in order. The places start 10 mm from the top, are 6 mm
-  apart and stay out of the bottom margin. A new page is only begun when the next place doesn't fit.
-  That each place is just its panel's size, and inside the side margins, is only tested. That a
-  panel is no taller than a page is checked on every call.
-- A practice page has the same panels as the page that it's made from, at the same heights. That
-  the two get the same number, and that it gives no answer away, is only tested.
+- The search for a word's changes never gives up or splits a character, and no part loses letters to
+  two exceptions.
+- A change is an exception exactly when no known pattern gives it at the join where it's marked.
+- No panel is empty, or has more words than `--max-words`. A panel of several words fits the paper,
+  by the program's own measure.
+- A family stays in one panel if it fits, and so do words that share an ending.
+- Each panel has one place in the workbook, in order. The places are 6 mm apart, and stay out of the
+  top and bottom margins. A new page is only begun when the next place doesn't fit.
+- A practice page has the same panels as the page that it's made from, at the same heights.
 - Each panel is given its own base's meaning, if there is one, and no other. A later meaning never
-  replaces a base's first. All of the above holds with any meanings.
+  replaces a base's first.
 
-**Only tested**
-- Reading the list, and reporting its mistakes. Generated lists with ligatures give the same output
-  as they do in plain letters.
-- The known patterns. Each has examples, as has every letter that changes a prefix, and cases where
-  it mustn't apply.
-- That the search chooses regular changes whenever they can spell the word. That's tried on
-  generated words with up to four prefixes and four suffixes, in lower case and in capitals. That each
-  exception is at its own join, and as small as the rules above allow, is tried on examples and on
-  generated words with no letter twice.
-- That a suffix is dropped whenever that's the only exception needed, and which one. Generated words
-  are compared with a slow model that lists every such spelling.
-- That a known prefix change keeps its own mark. That's tried on generated words with up to four
-  such prefixes, whose other letters have nothing to do with their parts.
-- The warnings. Each rule has examples, in capitals too, and is tried with all of a to z at its
-  join. On generated words, the suggested spelling gets no exception and no second warning. The
-  picture and the exit code are checked for words that get one.
-- The order of words and panels. That endings which fit in a panel share as few panels as that order
-  allows, and that two such panels are as even as they can be, is tried on small families. On
-  paper, that's tried where each word adds one row.
-- The picture. A separate reader follows every line of the SVG, applies the marks as they're worded,
-  and compares each path's spelling, parts and exceptions with the list. It checks that each
-  finished word is beside its own dot, that tiles keep apart, and that each text stays inside its
-  tile, its mark and its panel. It measures text in DejaVu Sans, for a to z in both cases, digits,
-  é, ASCII punctuation, dashes and curly quotes.
-- Meanings. The reader checks that each is as typed, between the title and the instruction of its
-  own panels, on the sheet and on pages. On generated lists, a meaning changes no path, mark or
-  warning.
-- Saving. The same reader reads the printed sheet and the saved files, for generated lists. A
-  script checks that output which is lost to a full disk gives exit code 3. That panels and a
-  workbook leave each other's files alone is tried with bases made from the workbook's file names.
-- The pages. The reader checks their size, their numbers, and each panel's paths, place and width,
-  for generated lists. It checks that only a panel of one word is shrunk, and just enough. A script
-  has Chromium print print.html, if it's installed, and counts and measures the sheets.
-- What a practice page shows. The reader compares it with its key, shape by shape. That no text
-  outside its tiles and titles, shown or not, has one of its finished words in any capitals, unless
-  that's a part, is tried on examples and on generated lists. That includes meanings which name
-  those words. NOTES.md says which fixed wording isn't counted.
+That a panel is no taller than a page is checked on every call.
 
-**Not checked**
-- Printing from any browser but Chromium, or on a real printer.
-- Whether a word is spelled correctly, or its parts are the true ones. A misspelling that fits a
-  pattern, or misses a change outside the five rules above, gets no warning.
-- The width of other letters, or of any text in Verdana. The estimates are meant to be generous, but
-  a few letters, such as Щ, are wider.
+**The rest is only tested,** on examples and often on generated lists too. That includes:
+- Reading the list, and reporting its mistakes.
+- The known patterns themselves, and the warnings about missed changes.
+- Which letters a mark covers, and which join it's at. This includes preferring regular changes,
+  dropping a suffix and keeping a prefix's own mark.
+- Which ending a word has, the order of words and panels, and how evenly a family is split.
+- All that's drawn. A separate reader follows every path in the SVG and compares it with the list.
+  It also checks the meanings, that text stays inside its tile and its panel, and that each panel
+  has the size and the place that were planned.
+- That a practice page matches its key, and gives no answer away. NOTES.md says what counts.
+- Saving the files, and printing them from Chromium, if it's installed.
+
+**These things aren't checked.**
+- Nothing tries another browser, or a real printer.
+- The program can't tell whether a word is spelled correctly, or its parts are the true ones. A
+  misspelling that fits a pattern, or misses a change outside the five rules above, gets no warning.
+- Text is only measured in DejaVu Sans, for a to z in both cases, digits, é and common punctuation.
+  The estimates for Verdana and other letters are meant to be generous, but a few letters, such as
+  Щ, are wider.
