@@ -7,10 +7,9 @@
 3. If I apply the marked changes to the parts, I get the word's exact spelling. No part is rewritten
    by two exceptions.
 4. A change that fits no known pattern is labeled as an exception, and a regular one isn't. But a
-   join has only one mark. So a known prefix change is part of an exception if, and only if, the
-   prefix also changes in some other way: "con → co-" for `co-operate = con- operate`. In the same
-   way, a change inside a part takes in a dropped e at its end: "cause → cus" for
-   `accusing = ad- cause -ing`.
+   join has only one mark. So a known prefix change is part of an exception only if the prefix also
+   changes in some other way: "con → co-" for `co-operate = con- operate`. In the same way, a change
+   inside a part takes in a dropped e at its end: "cause → cus" for `accusing = ad- cause -ing`.
 5. A panel is never crowded: a large family is split, and words that share an ending stay together
    if they fit in one panel. To fit is to suit both `--max-words` and the paper, if there is one,
    with room for the family's meaning.
